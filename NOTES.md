@@ -1,0 +1,17 @@
+# Notes
+
+## Open questions
+SPEC.md is a short brief. Where it's silent, the program follows the look-back method of US employer health coverage, which the brief resembles, or else favors the driver.
+- **Should a period that's all protected leave qualify?** It has no average. Here it qualifies, so that leave can never cost a driver coverage. The price is that a part-time driver can earn coverage that way.
+- **Does a departure end a lock?** Here nobody is owed coverage while away. After a short break the lock resumes, and after a long one the driver starts over, even inside the old lock.
+- **Do hours worked on a day of protected leave count?** Here they do, and the day is still left out.
+- **Should a policy be held to the law's limits,** such as 12 months of measuring or 90 days of waiting? The brief names no law, so it isn't. Nor is anyone covered from the start for being hired as full time.
+
+## Rules that must always hold
+1. **A lock holds.** Once I'm told that I'm covered through a date, no drop in my hours ends that sooner.
+2. **An overlap favors me.** If either my newcomer's period or a regular one earned me coverage for a day, I have it.
+3. **Protected leave never counts against me.** Its days are left out of my average, each just once.
+4. **Nothing is rounded.** An average right at the threshold qualifies, and one that's short by any amount doesn't.
+5. **Coverage is earned.** Nobody is offered a day that no finished period earned, or anything after they've left.
+6. **The hours that I'm told I need are right.** Working them qualifies me, and working any less doesn't.
+7. **I don't fall between periods.** From my first lock on, every day has a period that decides it.
