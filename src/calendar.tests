@@ -1,0 +1,30 @@
+import ./helpers { on, span }
+
+test "a day's text reads back" (day: Day) { expect Day.read("{day}") == day }
+
+test "only a real date is read" {
+  expect Day.read(each("2027-02-29", "2027-1-5", "", "20270105")) is none
+}
+
+test "adding months stops at the end of a short month" {
+  expect on("2028-01-31").plus_months(1) == on("2028-02-29")
+  expect on("2028-01-31").plus_months(-2) == on("2027-11-30")
+}
+
+test "adding months fails at the calendar's ends" {
+  expect on("9999-12-01").plus_months(1) fails OutsideCalendar {}
+  expect on("0000-01-31").plus_months(-1) fails OutsideCalendar {}
+}
+
+test "months are counted without regard to their days" {
+  expect on("2027-01-31").months_until(on("2027-02-01")) == 1
+  expect on("2027-01-01").months_until(on("2025-12-31")) == -13
+  expect on("2027-01-31").start_of_month() == on("2027-01-01")
+}
+
+test "a span includes both of its ends" {
+  february = span("2028-02-01", "2028-02-29")
+  expect february.days() == 29
+  expect february.has(on(each("2028-02-01", "2028-02-29")))
+  expect not february.has(on(each("2028-01-31", "2028-03-01")))
+}
