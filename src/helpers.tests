@@ -1,6 +1,27 @@
 // Short ways to write the values that tests need.
 import ./calendar { Day, Span }
+import ./policy { Newcomer, Policy, Regular }
 
 pub fn on(text: Text) -> Day { Day.read(text) else panic("a test has a wrong date") }
 
 pub fn span(first: Text, last: Text) -> Span { Span { first: on(first), last: on(last) } }
+
+// Measures from October 15, for the calendar year that follows.
+pub fn yearly() -> Policy {
+  Policy {
+    weekly_hours: 30,
+    break_weeks: 13,
+    regular: Regular {
+      measure_from: on("2025-10-15"),
+      measure_months: 12,
+      lock_from: on("2027-01-01"),
+      lock_months: 12,
+    },
+    newcomer: Newcomer {
+      measure_from: :hire_day,
+      measure_months: 12,
+      wait_months: 1,
+      lock_months: 12,
+    },
+  }
+}

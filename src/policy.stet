@@ -1,0 +1,113 @@
+// The company's thresholds, and the periods that it measures drivers over.
+import json { Json }
+import ./average { WeeklyHours }
+import ./calendar { Day, Span }
+
+// The calendar has 120,000 months in all.
+pub type Months = Int where 1 <= it <= 120_000
+pub type WaitMonths = Int where 0 <= it <= 120_000
+pub type Weeks = Int where it >= 1
+
+pub data Policy {
+  weekly_hours: WeeklyHours,  // The average that earns coverage.
+  break_weeks: Weeks,  // A driver who's rehired after at least this long is a newcomer again.
+  regular: Regular,
+  newcomer: Newcomer,
+}
+
+pub Policy is Json
+
+// Any one of the company's regular periods. The others come before and after it, one for every
+// `lock_months`, so that each lock begins as the last one ends.
+pub data Regular { measure_from: Day, measure_months: Months, lock_from: Day, lock_months: Months }
+  where is_months_before(measure_from, measure_months, lock_from),
+    "the lock must begin after the measuring ends"
+
+// A newcomer's lock begins on the first of the month after the measuring ends, plus `wait_months`.
+pub data Newcomer {
+  measure_from: NewcomerStart,
+  measure_months: Months,
+  wait_months: WaitMonths,
+  lock_months: Months,
+}
+
+// `first_of_month` is the first one that's on or after the day of the hire.
+pub type NewcomerStart = hire_day | first_of_month
+
+pub type Kind = newcomer | regular
+
+// The hours worked in `measured` decide the driver's standing throughout `locked`.
+pub data Period { kind: Kind, measured: Span, locked: Span } where measured.last < locked.first
+
+// This compares days of the month, since a short month could hide an overlap that other periods of
+// the same schedule would have.
+fn is_months_before(earlier: Day, months: Months, later: Day) -> Bool {
+  apart = earlier.months_until(later)
+  apart > months or apart == months and earlier.date().day <= later.date().day
+}
+
+// The `count` months that begin `offset` months after `anchor`. Both ends are counted from the
+// anchor, so a schedule that's anchored on a 31st doesn't drift after February.
+fn months_from(anchor: Day, offset: Int, count: Months) -> Span {
+  Span { first: anchor.plus_months(offset), last: anchor.plus_months(offset + count) - 1 }
+}
+
+// Period 0 is the one that the policy gives.
+pub fn Regular.period(self, number: Int) -> Period {
+  offset = number * @lock_months
+  Period {
+    kind: :regular,
+    measured: months_from(@measure_from, offset, @measure_months),
+    locked: months_from(@lock_from, offset, @lock_months),
+  }
+}
+
+// The number of the first period that someone who's hired on this day is there for all of.
+pub fn Regular.first_number(self, hired: Day) -> Int {
+  number = @measure_from.months_until(hired).ceil_div(@lock_months)
+  if @measure_from.plus_months(number * @lock_months) < hired { number + 1 } else { number }
+}
+
+fn first_of_month_from(day: Day) -> Day {
+  if day == day.start_of_month() { day } else { day.start_of_month().plus_months(1) }
+}
+
+// If a newcomer's lock would end before their first regular one begins, it's extended to meet it.
+pub fn Policy.newcomer_period(self, hired: Day) -> Period {
+  start = match @newcomer.measure_from {
+    :hire_day => hired
+    :first_of_month => first_of_month_from(hired)
+  }
+
+  measured = months_from(start, 0, @newcomer.measure_months)
+  lock = months_from(
+    first_of_month_from(measured.last + 1),
+    @newcomer.wait_months,
+    @newcomer.lock_months,
+  )
+  regular_lock = @regular.period(@regular.first_number(hired)).locked
+  Period {
+    kind: :newcomer,
+    measured,
+    locked: Span { first: lock.first, last: max(lock.last, regular_lock.first - 1) },
+  }
+}
+
+// A driver's newcomer period, and then each of their regular ones that has begun by `today`. If
+// none of those is still being measured, the next one is included too.
+pub fn Policy.periods(self, hired: Day, today: Day) -> List<Period> {
+  var periods: List<Period> = [@newcomer_period(hired)]
+  var number = @regular.first_number(hired)
+  loop {
+    periods.push(@regular.period(number))
+    if @regular.is_latest(number, today) { return periods }
+    number += 1
+  }
+}
+
+fn Regular.is_latest(self, number: Int, today: Day) -> Bool {
+  not @period(number).is_finished(today) and @period(number + 1).measured.first > today
+}
+
+// Whether all of the measuring is done by the end of `today`.
+pub fn Period.is_finished(self, today: Day) -> Bool { @measured.last <= today }
