@@ -1,10 +1,20 @@
 // Short ways to write the values that tests need.
+import ./average { Shift, ShiftHours }
 import ./calendar { Day, Span }
+import ./history { Event }
 import ./policy { Newcomer, Policy, Regular }
 
 pub fn on(text: Text) -> Day { Day.read(text) else panic("a test has a wrong date") }
 
 pub fn span(first: Text, last: Text) -> Span { Span { first: on(first), last: on(last) } }
+
+pub fn hire(day: Text) -> Event { :hire(on(day)) }
+
+pub fn departure(day: Text) -> Event { :departure(on(day)) }
+
+pub fn shift_on(day: Text, hours: ShiftHours) -> Event { :shift(Shift { day: on(day), hours }) }
+
+pub fn leave_over(first: Text, last: Text) -> Event { :protected_leave(span(first, last)) }
 
 // Measures from October 15, for the calendar year that follows.
 pub fn yearly() -> Policy {

@@ -1,0 +1,108 @@
+// What happened to one driver: hires, shifts, protected leave and departures.
+import ./average { Average, Shift }
+import ./calendar { Day, Span }
+import ./policy { Weeks }
+
+// A rehire is another `hire`. A departure's day is the last one of the employment.
+pub type Event = hire(Day) | shift(Shift) | protected_leave(Span) | departure(Day)
+
+// One unbroken stretch of employment.
+pub data Spell {
+  hired: Day,
+  departed: Day? = none,
+  days_away: Int?,  // The days between the spell before and this one, if there was one.
+}
+
+pub type History {
+  pub readonly spells: List<Spell> = [],  // Earliest first.
+  pub readonly shifts: List<Shift> = [],
+  pub readonly leaves: List<Span> = [],
+}
+
+// Each of these means that an event is missing or misdated, and a guess could cost a driver
+// coverage.
+pub table Conflict | message: LogLine {
+  hired_twice      | "hired while already employed"
+  stray_shift      | "a shift while not employed"
+  stray_leave      | "protected leave while not employed"
+  stray_departure  | "a departure while not employed"
+}
+
+pub data Inconsistent { day: Day, conflict: Conflict }
+
+Inconsistent is Shown {
+  fn text(self) -> LogLine { "{@conflict.message}, on {@day}" }
+}
+
+// Events may be in any order. It fails if they contradict each other.
+pub fn History.of(take events: List<Event>) -> History {
+  events.sort_by(event => event.order())
+  var history = History {}
+  for event in events { history.record(event) }
+  history
+}
+
+// Within a day, a hire comes first and a departure last.
+fn Event.order(self) -> (Day, Int) {
+  match self {
+    :hire(day) => (day, 0)
+    :shift(shift) => (shift.day, 1)
+    :protected_leave(leave) => (leave.first, 1)
+    :departure(day) => (day, 2)
+  }
+}
+
+fn History.record(edit self, event: Event) {
+  is_employed = @spells.last() is some(latest) and latest.departed is none
+  match event {
+    :hire(day) => {
+      if is_employed { fail Inconsistent { day, conflict: :hired_twice } }
+      departed = @spells.last()?.departed
+      @spells.push(Spell { hired: day, days_away: departed.map(last => Int(day) - Int(last) - 1) })
+    }
+    :shift(shift) => {
+      if not is_employed { fail Inconsistent { day: shift.day, conflict: :stray_shift } }
+      @shifts.push(shift)
+    }
+    :protected_leave(leave) => {
+      if not is_employed {
+        fail Inconsistent { day: leave.first, conflict: :stray_leave }
+      }
+
+      @leaves.push(leave)
+    }
+    :departure(day) => {
+      if not is_employed { fail Inconsistent { day, conflict: :stray_departure } }
+      if @leaves.any(leave => leave.last > day) {
+        fail Inconsistent { day: day + 1, conflict: :stray_leave }
+      }
+
+      @spells[@spells.size - 1].departed = day
+    }
+  }
+}
+
+// The hire that the driver's periods count from, which is their first, or their latest after a long
+// break. It's none if they haven't been hired by `today`.
+pub fn History.service_start(self, today: Day, break_weeks: Weeks) -> Day? {
+  @spells.last_where(spell => spell.hired <= today and spell.starts_over(break_weeks))?.hired
+}
+
+fn Spell.starts_over(self, break_weeks: Weeks) -> Bool {
+  days = @days_away else return true
+  days / 7 >= break_weeks
+}
+
+// The driver's last day, if they left before `today` and haven't come back by then.
+pub fn History.departed_before(self, today: Day) -> Day? {
+  departed = try @spells.last_where(spell => spell.hired <= today)?.departed
+  if departed < today { departed } else { none }
+}
+
+// The average over a span, as it's known at the end of `today`. Later shifts don't count yet, and
+// nor does leave that begins later.
+pub fn History.average(self, span: Span, today: Day) -> Average {
+  shifts = @shifts.filter(shift => shift.day <= today)
+  leaves = @leaves.filter(leave => leave.first <= today)
+  Average.over(span, shifts, leaves)
+}

@@ -1,0 +1,56 @@
+import ./helpers { departure, hire, leave_over, on, shift_on, span }
+
+fn conflict_in(take events: List<Event>) -> Text {
+  _ = History.of(events) catch e { return "{e}" }
+  "none"
+}
+
+test "a driver can be hired, work and leave on one day, in any order" {
+  history = History.of([departure("2027-01-04"), shift_on("2027-01-04", 8), hire("2027-01-04")])
+  expect history.service_start(on("2027-01-03"), 13) is none
+  expect history.departed_before(on("2027-01-04")) is none
+  expect history.departed_before(on("2027-01-05")) == on("2027-01-04")
+}
+
+test "events that contradict each other are refused" {
+  hired = hire("2027-01-04")
+  left = departure("2027-01-20")
+  expect conflict_in([]) == "none"
+  expect conflict_in([hired, hire("2027-02-01")]) == "hired while already employed, on 2027-02-01"
+  expect conflict_in([hired, left, left]) == "a departure while not employed, on 2027-01-20"
+  expect conflict_in([hired, shift_on("2027-01-03", 8)])
+    == "a shift while not employed, on 2027-01-03"
+  expect conflict_in([hired, left, shift_on("2027-01-21", 8)])
+    == "a shift while not employed, on 2027-01-21"
+  expect conflict_in([hired, leave_over("2027-01-03", "2027-01-05")])
+    == "protected leave while not employed, on 2027-01-03"
+  expect conflict_in([hired, left, leave_over("2027-01-04", "2027-01-20")]) == "none"
+  expect conflict_in([hired, left, leave_over("2027-01-04", "2027-01-25")])
+    == "protected leave while not employed, on 2027-01-21"
+}
+
+test "a rehire starts over after 13 weeks away, and not a day sooner" {
+  first_spell: List<Event> = [hire("2026-01-05"), departure("2026-12-31")]
+  after_90_days = History.of(first_spell + [hire("2027-04-01")])
+  after_91_days = History.of(first_spell + [hire("2027-04-02")])
+  expect after_90_days.service_start(on("2027-04-02"), 13) == on("2026-01-05")
+  expect after_91_days.service_start(on("2027-04-02"), 13) == on("2027-04-02")
+  expect after_91_days.departed_before(on("2027-04-02")) is none
+
+  expect after_91_days.service_start(on("2027-04-01"), 13) == on("2026-01-05")
+  expect after_91_days.departed_before(on("2027-04-01")) == on("2026-12-31")
+}
+
+test "an average knows all of a leave that has begun, and nothing that comes later" {
+  history = History.of([
+    hire("2027-01-01"),
+    shift_on("2027-01-10", 3),
+    leave_over("2027-01-10", "2027-01-14"),
+    shift_on("2027-01-15", 8),
+    leave_over("2027-01-20", "2027-01-21"),
+  ])
+  january = span("2027-01-01", "2027-01-31")
+  expect history.average(january, on("2027-01-09")) == Average { hours: 0, days: 31 }
+  expect history.average(january, on("2027-01-10")) == Average { hours: 3, days: 26 }
+  expect history.average(january, on("2027-01-31")) == Average { hours: 11, days: 24 }
+}
