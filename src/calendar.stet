@@ -49,3 +49,36 @@ pub Span is Shown {
 pub fn Span.has(self, day: Day) -> Bool { @first <= day <= @last }
 
 pub fn Span.days(self) -> Int { Int(@last) - Int(@first) + 1 }
+
+// What's left of this span from `day` on, if anything.
+pub fn Span.rest_from(self, day: Day) -> Span? {
+  if @last < day { none } else { Span { first: max(@first, day), last: @last } }
+}
+
+pub spec fn covers(spans: [Span], day: Day) -> Bool {
+  any span in spans { span.first <= day <= span.last }
+}
+
+// Joins the spans that overlap or touch, and returns them earliest first.
+pub fn merged(spans: [Span]) -> List<Span> {
+  claim every day: Day { covers(result, day) == covers(spans, day) }
+  claim every i in 1..result.size { result[i].first - result[i - 1].last > 1 }
+
+  sorted = spans.sorted_by(span => span.first)
+  var joined = List<Span>()
+  for at, span in sorted {
+    invariant every day: Day { covers(joined, day) == covers(sorted[..at], day) }
+    invariant every i in 1..joined.size { joined[i].first - joined[i - 1].last > 1 }
+    invariant if joined.last() is some(latest) {
+      every i in at..sorted.size { latest.first <= sorted[i].first }
+    }
+
+    if joined.last() is some(latest) and span.first - latest.last <= 1 {
+      joined[joined.size - 1] = Span { first: latest.first, last: max(latest.last, span.last) }
+    } else {
+      joined.push(span)
+    }
+  }
+
+  joined
+}

@@ -28,3 +28,13 @@ test "a span includes both of its ends" {
   expect february.has(on(each("2028-02-01", "2028-02-29")))
   expect not february.has(on(each("2028-01-31", "2028-03-01")))
 }
+
+test "spans are merged if they touch or overlap, and not across a day's gap" {
+  spans = [
+    span("2027-02-02", "2027-02-03"),
+    span("2027-01-11", "2027-01-31"),
+    span("2027-01-01", "2027-01-10"),
+    span("2027-01-12", "2027-01-13"),
+  ]
+  expect merged(spans) == [span("2027-01-01", "2027-01-31"), span("2027-02-02", "2027-02-03")]
+}

@@ -1,0 +1,90 @@
+// Under the yearly policy, someone who's hired on 2024-05-10 has these periods:
+//   newcomer  measured 2024-05-10 to 2025-05-09  locked 2025-07-01 to 2026-06-30
+//   regular   measured 2024-10-15 to 2025-10-14  locked for 2026
+//   regular   measured 2025-10-15 to 2026-10-14  locked for 2027
+import ./average { Shift, ShiftHours }
+import ./helpers { departure, hire, leave_over, on, shift_on, span, yearly }
+import ./history { Event }
+
+fn daily(first: Text, last: Text, hours: ShiftHours) -> List<Event> {
+  var events = List<Event>()
+  for day in on(first)..=on(last) { events.push(:shift(Shift { day, hours })) }
+  events
+}
+
+fn standing_on(today: Text, take events: List<Event>) -> Standing {
+  events.push(hire("2024-05-10"))
+  Standing.of(yearly(), History.of(events), on(today)) else panic("the driver has been hired")
+}
+
+test "there's no standing before the hire" {
+  expect Standing.of(yearly(), History.of([hire("2024-05-10")]), on("2024-05-09")) is none
+  expect Standing.of(yearly(), History.of([]), on("2024-05-09")) is none
+}
+
+test "a newcomer is measured, waits, and then stays covered with no hours at all" {
+  events = daily("2024-05-10", "2025-05-09", 5)
+  expect standing_on("2025-05-08", events).offers.is_empty()
+  expect standing_on("2025-05-09", events).offers == [span("2025-07-01", "2026-06-30")]
+  expect standing_on(each("2024-05-10", "2025-06-30"), events).status
+    == :not_eligible(on("2025-06-30"))
+  expect standing_on(each("2025-07-01", "2026-06-30"), events).status == :eligible(on("2026-06-30"))
+  expect standing_on("2026-07-01", events).status == :not_eligible(on("2026-12-31"))
+}
+
+test "a regular period that qualifies cuts short a newcomer's failed one" {
+  events = daily("2024-10-15", "2025-10-14", 5)
+  expect standing_on("2025-07-01", events).outcomes[0].verdict == :fell_short
+  expect standing_on("2025-07-01", events).status == :not_eligible(on("2025-12-31"))
+  expect standing_on("2026-01-01", events).status == :eligible(on("2026-12-31"))
+}
+
+test "coverage runs on through every lock that has been earned" {
+  events = daily("2024-05-10", "2026-10-14", 5)
+  expect standing_on("2025-10-13", events).status == :eligible(on("2026-06-30"))
+  expect standing_on("2025-10-14", events).status == :eligible(on("2026-12-31"))
+  expect standing_on("2026-10-14", events).status == :eligible(on("2027-12-31"))
+}
+
+test "coverage that resumes after a gap is a second offer" {
+  events = daily("2024-10-10", "2024-10-14", 24)
+    + daily("2024-10-15", "2025-10-14", 4.25)
+    + daily("2025-10-15", "2026-10-14", 5)
+    + [hire("2024-10-10")]
+  standing = Standing.of(yearly(), History.of(events), on("2026-11-01"))
+    else panic("the driver has been hired")
+  expect standing.status == :eligible(on("2026-11-30"))
+  expect standing.offers == [span("2026-11-01", "2026-11-30"), span("2027-01-01", "2027-12-31")]
+}
+
+test "protected leave saves a period that the same time off would have lost" {
+  events = daily("2024-05-10", "2025-02-09", 5)
+  leave = leave_over("2025-02-10", "2025-05-09")
+  expect standing_on("2025-07-01", events).status == :not_eligible(on("2025-12-31"))
+  expect standing_on("2025-07-01", events + [leave]).status == :eligible(on("2026-06-30"))
+}
+
+test "the hours needed are just enough" {
+  events = daily("2024-05-10", "2025-05-08", 4.25)  // 1,547 hours, of 1,564.2857...
+  expect standing_on("2025-05-08", events).outcomes[0].verdict == :open(17.29)
+
+  enough = standing_on("2025-05-09", events + [shift_on("2025-05-09", 17.29)])
+  short = standing_on("2025-05-09", events + [shift_on("2025-05-09", 17.28)])
+  expect enough.outcomes[0].verdict == :qualified
+  expect short.outcomes[0].verdict == :fell_short
+}
+
+test "a departure suspends a lock, which resumes only after a short break" {
+  events = daily("2024-05-10", "2025-07-31", 5) + [departure("2025-07-31")]
+  expect standing_on("2025-07-31", events).status == :eligible(on("2026-06-30"))
+
+  away = standing_on(each("2025-08-01", "9999-12-31"), events)
+  expect away.status == :departed(on("2025-07-31"))
+  expect away.offers.is_empty()
+  expect away.outcomes.map(outcome => outcome.verdict) == [:qualified]
+
+  expect standing_on("2025-11-01", events + [hire("2025-10-30")]).status
+    == :eligible(on("2026-06-30"))
+  expect standing_on("2025-11-01", events + [hire("2025-10-31")]).status
+    == :not_eligible(on("2026-11-30"))
+}
