@@ -1,0 +1,211 @@
+// Compares the library with a slow model that goes a day at a time, on random policies and careers.
+// The model shares the library's types, and none of its logic.
+import random
+import time
+import ./average { Average, Hours, Shift }
+import ./calendar { Day, Span }
+import ./history { Event, History }
+import ./policy { Newcomer, Period, Policy, Regular }
+import ./standing { Outcome, Standing, Status, Verdict }
+
+const diary_start: Day = 19_700  // In December 2023.
+const diary_days = 1100
+
+// One day of a driver's career. A diary has one for each day from `diary_start`.
+data Entry { is_employed: Bool = false, hours: Hours = 0, on_leave_since: Day? = none }
+
+fn random_policy(edit rng: random.Rng) -> Policy {
+  measure_from = diary_start + Day(rng.below(1500))
+  measure_months = 1 + rng.below(12)
+  Policy {
+    weekly_hours: Hours.units(2800 + 50 * rng.below(3)),
+    break_weeks: 1 + rng.below(3),
+    regular: Regular {
+      measure_from,
+      measure_months,
+      lock_from: measure_from + Day(31 * measure_months + rng.below(60)),
+      lock_months: 1 + rng.below(12),
+    },
+    newcomer: Newcomer {
+      measure_from: if rng.below(2) == 0 { :hire_day } else { :first_of_month },
+      measure_months: 1 + rng.below(12),
+      wait_months: rng.below(3),
+      lock_months: 1 + rng.below(12),
+    },
+  }
+}
+
+// Returns one career twice over, as a diary and as shuffled events. Its hours stay near the
+// threshold.
+fn random_career(edit rng: random.Rng) -> (List<Entry>, List<Event>) {
+  var diary = List.filled(diary_days, Entry {}), events = List<Event>()
+  var first = rng.below(60), hours: Hours = 4
+  while first < diary_days {
+    last = min(first + rng.below(1000), diary_days - 1)
+    events.push(:hire(diary_start + Day(first)))
+    events.push(:departure(diary_start + Day(last)))
+    for at in first..=last {
+      day = diary_start + Day(at)
+      diary[at].is_employed = true
+      if rng.below(120) == 0 { hours = Hours(3 + rng.below(3)) }
+      if rng.below(150) == 0 {
+        leave_end = min(at + rng.below(70), last)
+        events.push(:protected_leave(Span { first: day, last: diary_start + Day(leave_end) }))
+        for off in at..=leave_end {
+          diary[off].on_leave_since = diary[off].on_leave_since else day
+        }
+      }
+
+      if diary[at].on_leave_since is none or rng.below(50) == 0 {
+        diary[at].hours = hours
+        events.push(:shift(Shift { day, hours }))
+      }
+    }
+
+    first = last + 1 + rng.below(25)
+  }
+
+  rng.shuffle(edit events)
+  (diary, events)
+}
+
+fn months_after(day: Day, months: Int) -> Day {
+  date = time.Date.from_day_number(Int(day)).plus_months(months) else panic("the dates are recent")
+  Day(date.day_number())
+}
+
+fn next_first(from: Day) -> Day {
+  var day = from
+  while time.Date.from_day_number(Int(day)).day != 1 { day += 1 }
+  day
+}
+
+fn model_periods(policy: Policy, hired: Day, today: Day) -> List<Period> {
+  regular = policy.regular
+  var periods = List<Period>()
+  for number in -60..60 {
+    offset = number * regular.lock_months
+    measured = Span {
+      first: months_after(regular.measure_from, offset),
+      last: months_after(regular.measure_from, offset + regular.measure_months) - 1,
+    }
+
+    locked = Span {
+      first: months_after(regular.lock_from, offset),
+      last: months_after(regular.lock_from, offset + regular.lock_months) - 1,
+    }
+
+    is_due = measured.first <= today or periods.all(period => period.measured.last <= today)
+    if measured.first >= hired and is_due {
+      periods.push(Period { kind: :regular, measured, locked })
+    }
+  }
+
+  newcomer = policy.newcomer
+  start = if newcomer.measure_from is :hire_day { hired } else { next_first(hired) }
+  end = months_after(start, newcomer.measure_months)
+  lock_start = months_after(next_first(end), newcomer.wait_months)
+  var lock_end = months_after(lock_start, newcomer.lock_months)
+  while lock_end < periods[0].locked.first { lock_end += 1 }
+  periods.insert(0, Period {
+    kind: :newcomer,
+    measured: Span { first: start, last: end - 1 },
+    locked: Span { first: lock_start, last: lock_end - 1 },
+  })
+
+  periods
+}
+
+fn model_outcome(policy: Policy, diary: [Entry], period: Period, today: Day) -> Outcome {
+  var hours: Hours = 0, days = 0
+  for day in period.measured.first..=period.measured.last {
+    entry = diary.get(Int(day - diary_start)) else Entry {}
+    if day <= today { hours += entry.hours }
+    if not (entry.on_leave_since is some(since) and since <= today) { days += 1 }
+  }
+
+  var needed: Hours = 0
+  while (hours + needed + 1) * 7 < policy.weekly_hours * days { needed += 1 }
+  while (hours + needed) * 7 < policy.weekly_hours * days { needed += 0.01 }
+  verdict: Verdict = if today < period.measured.last {
+    :open(needed)
+  } else if needed == 0 {
+    :qualified
+  } else {
+    :fell_short
+  }
+
+  Outcome { period, average: Average { hours, days }, verdict }
+}
+
+fn verdicts_for(outcomes: [Outcome], day: Day) -> List<Verdict> {
+  outcomes
+    .filter(outcome => outcome.period.locked.first <= day <= outcome.period.locked.last)
+    .map(outcome => outcome.verdict)
+}
+
+fn model_standing(policy: Policy, diary: [Entry], today: Day) -> Standing? {
+  var hired: Day? = none, last_day = diary_start
+  for day in diary_start..=today {
+    if not diary[Int(day - diary_start)].is_employed { continue }
+    if hired is none or Int(day - last_day) > 7 * policy.break_weeks { hired = day }
+    last_day = day
+  }
+
+  var outcomes = model_periods(policy, try hired, last_day)
+    .map(period => model_outcome(policy, diary, period, last_day))
+  if last_day < today {
+    outcomes.retain(outcome => outcome.period.measured.last <= last_day)
+    return Standing { status: :departed(last_day), offers: [], outcomes }
+  }
+
+  var offers = List<Span>(), run_start: Day? = none
+  for day in today..today + 1000 {
+    if verdicts_for(outcomes, day).has(:qualified) {
+      run_start = run_start else day
+    } else if run_start.take() is some(first) {
+      offers.push(Span { first, last: day - 1 })
+    }
+  }
+
+  var chance = today
+  while verdicts_for(outcomes, chance).all(verdict => verdict is :fell_short) { chance += 1 }
+  status: Status = if verdicts_for(outcomes, today).has(:qualified) {
+    :eligible(offers[0].last)
+  } else {
+    :not_eligible(chance - 1)
+  }
+
+  Standing { status, offers, outcomes }
+}
+
+test "a standing matches the model's" (seed: u64) {
+  var rng = random.new(seed)
+  policy = random_policy(edit rng)
+  (diary, events) = random_career(edit rng)
+  history = History.of(events)
+  for _ in 0..12 {
+    today = diary_start + Day(rng.below(diary_days))
+    expect Standing.of(policy, history, today) == model_standing(policy, diary, today)
+  }
+}
+
+test "what a driver is told one day still holds the next" (seed: u64) {
+  var rng = random.new(seed)
+  policy = random_policy(edit rng)
+  history = History.of(random_career(edit rng).1)
+  var told: Status? = none
+  for today in diary_start..diary_start + Day(diary_days) {
+    status = Standing.of(policy, history, today)?.status else continue
+    match (told, status) {
+      (_, :departed(_)) => {}
+      (some(:eligible(promised)), _) if today <= promised =>
+        expect status is :eligible(through) and through >= promised
+      (some(:not_eligible(promised)), _) if today <= promised =>
+        expect status is :not_eligible(through) and through >= promised
+      else => {}
+    }
+
+    told = status
+  }
+}
