@@ -1,0 +1,56 @@
+import ./helpers { departure, hire, leave_over, shift_on }
+
+const header = "driver,event,date,hours,through"
+
+fn read_fleet(text: Str) -> List<Driver> {
+  var reader = FleetReader.new()
+  for line in text.lines() { reader.add_line(line) }
+  reader.finish()
+}
+
+fn refusal(row: Text) -> Text {
+  _ = read_fleet("{header}\nana,hire,2027-01-04,,\n{row}") catch e { return "{e}" }
+  "accepted"
+}
+
+test "rows in any order are gathered by driver" {
+  drivers = read_fleet("""
+    {header}
+    bo,departure,2027-02-01,,
+    "Ana, Jr.",hire,2027-01-05,,
+    bo, shift, 2027-01-04, 7.5,
+
+    bo,protected_leave,2027-01-10,,2027-01-20
+    bo,hire,2027-01-04,,
+    """)
+  expect drivers.map(driver => driver.name) == ["Ana, Jr.", "bo"]
+  expect drivers[0].history == History.of([hire("2027-01-05")])
+  expect drivers[1].history == History.of([
+    hire("2027-01-04"),
+    shift_on("2027-01-04", 7.5),
+    leave_over("2027-01-10", "2027-01-20"),
+    departure("2027-02-01"),
+  ])
+}
+
+test "a file needs a header, but no rows" {
+  expect read_fleet(header).is_empty()
+  expect read_fleet(each("", "ana,hire,2027-01-04")) fails :no_header
+}
+
+test refusal {
+  "ana,shift,2027-01-04,24,"                   => "accepted"
+  "ana,shift,2027-01-04,7.5000,"               => "accepted"
+  "ana,shift,2027-01-04,24.01,"                => "line 3: hours must be 0 to 24"
+  "ana,shift,2027-01-04,-1,"                   => "line 3: hours must be 0 to 24"
+  "ana,shift,2027-01-04,7.999,"                => "line 3: hours must be a number with at most 2 decimal places"
+  "ana,shift,2027-02-30,8,"                    => "line 3: date must be a date, such as 2027-01-31"
+  "ana,vacation,2027-01-04,,"                  => "line 3: event must be one of the allowed values (hire, shift, protected_leave, departure)"
+  " ,hire,2027-01-04,,"                        => "line 3: driver can't be blank"
+  "ana,shift,2027-01-04"                       => "line 3: a row has a different number of cells than the header"
+  "\"ana,shift,2027-01-04,8,"                  => "line 3: a quote isn't closed"
+  "ana,shift,2027-01-04,,"                     => "line 3: a shift needs hours, and takes no through date"
+  "ana,departure,2027-01-04,8,"                => "line 3: a departure takes neither hours nor a through date"
+  "ana,protected_leave,2027-01-05,,2027-01-04" => "line 3: {EventName.protected_leave.usage}"
+  "anna,shift,2027-01-04,8,"                   => "driver anna: a shift while not employed, on 2027-01-04"
+}
