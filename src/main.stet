@@ -1,11 +1,11 @@
-// benefits POLICY HISTORY --on DATE
+// benefits POLICY HISTORY --on DATE [--driver NAME]
 //
 // The command that drives the library. No other module reads or writes anything.
 import cli
 import io
 import json
 import system
-import ./calendar { Day }
+import ./calendar { Day, OutsideCalendar }
 import ./fleet { Driver, FleetReader }
 import ./policy { Policy }
 import ./report
@@ -16,9 +16,12 @@ data Options {
   policy: cli.File,   // the periods and thresholds, as JSON
   history: cli.File,  // the hires, shifts, leave and departures, as CSV
   on: Day,            // report as of the end of this day
+  driver: Text?,      // show the periods behind one driver's standing
 }
 
-Options is cli.Cli { policy as "POLICY", history as "HISTORY", on as "--on DATE" }
+Options is cli.Cli {
+  policy as "POLICY", history as "HISTORY", on as "--on DATE", driver as "--driver NAME"
+}
 
 // The ways that a run can fail. Each one holds the message for the user.
 type Failure = refused(Text) | read_failed(Text) | write_failed(Text)
@@ -43,10 +46,18 @@ fn read_drivers(file: cli.File) -> List<Driver> {
   }
 }
 
+fn render(policy: Policy, drivers: [Driver], options: Options) -> Text {
+  name = options.driver else return report.roster(policy, drivers, options.on)
+  named = drivers.first_where(driver => driver.name == name)
+    else fail Failure.refused("no driver is named {name}")
+  report.explanation(policy, named, options.on)
+    else fail Failure.refused("{name} hadn't been hired by {options.on}")
+}
+
 fn run(options: Options) {
   policy = read_policy(options.policy)
   drivers = read_drivers(options.history)
-  output = report.roster(policy, drivers, options.on) catch e { fail Failure.refused("{e}") }
+  output = render(policy, drivers, options) catch OutsideCalendar(e) { fail Failure.refused("{e}") }
   io.with_stdout(printer => printer(output)) catch e {
     fail Failure.write_failed("the output is incomplete: {e.text()}")
   }

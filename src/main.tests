@@ -45,6 +45,33 @@ test "an earlier date leaves out later hires, and shows both of a newcomer's tar
   })
 }
 
+test "one driver's periods" with scenarios {
+  explanation = """
+    Driver  Standing                     Offer coverage            Hours needed
+    ben     eligible through 2027-02-28  2027-02-10 to 2027-02-28  120.00 in 2027-02-01 to 2027-02-28
+
+    Period    Measured                   Hours  Leave days  Weekly  Result        Locks in
+    newcomer  2026-10-12 to 2026-11-11  138.00           0   31.16  qualified     2026-12-01 to 2027-02-28
+    regular   2026-11-01 to 2026-11-30   34.50           0    8.05  fell short    2027-01-01 to 2027-03-31
+    regular   2027-02-01 to 2027-02-28    0.00           0       -  needs 120.00  2027-04-01 to 2027-06-30
+    """
+  with_tool(() => {
+    expect run_command("{demo} --driver ben") == CommandResult { stdout: "{explanation}\n" }
+    expect run_command("{demo} --driver cruz").stdout
+      .contains("40.00          21   31.11  qualified")
+    expect run_command("{demo} --driver dee").stdout
+      .contains("128.57           0   29.99  fell short")
+  })
+}
+
+test "a driver who's unknown, or not hired yet, is refused" with scenarios {
+  with_tool(() => {
+    expect run_command("{demo} --driver zoe") == failure(1, "no driver is named zoe")
+    expect run_command("policy.json history.csv --on 2026-10-11 --driver ben")
+      == failure(1, "ben hadn't been hired by 2026-10-11")
+  })
+}
+
 test "a wrong policy is refused" with scenarios {
   with_tool(() => {
     write_file("policy.json", demo_policy.replace("2027-01-01", "2026-11-30"))

@@ -3,7 +3,7 @@ import unicode
 import ./calendar { Day }
 import ./fleet { Driver }
 import ./policy { Policy }
-import ./standing { Standing, Status }
+import ./standing { Outcome, Standing, Status, Verdict }
 
 // One row for each driver who has been hired by `today`.
 pub fn roster(policy: Policy, drivers: [Driver], today: Day) -> Text {
@@ -19,6 +19,43 @@ pub fn roster(policy: Policy, drivers: [Driver], today: Day) -> Text {
   }
 
   unicode.format_table(rows, [])
+}
+
+// One driver's row of the roster, and then the periods behind it. It's none if they haven't been
+// hired by `today`.
+pub fn explanation(policy: Policy, driver: Driver, today: Day) -> Text? {
+  standing = try Standing.of(policy, driver.history, today)
+  var rows: List<List<Text>> = [
+    ["Period", "Measured", "Hours", "Leave days", "Weekly", "Result", "Locks in"],
+  ]
+  for outcome in standing.outcomes { rows.push(outcome_row(outcome)) }
+
+  periods = unicode.format_table(rows, [:left, :left, :right, :right, :right])
+  "{roster(policy, [driver], today)}\n{periods}"
+}
+
+fn outcome_row(outcome: Outcome) -> List<Text> {
+  period = outcome.period
+
+  // An open period's average would mislead, since its days to come have no hours yet.
+  weekly = if outcome.verdict is :open(_) { none } else { outcome.average.weekly() }
+  [
+    period.kind.name,
+    "{period.measured}",
+    "{outcome.average.hours}",
+    "{period.measured.days() - outcome.average.days}",
+    weekly.map(hours => "{hours}") else "-",
+    verdict_text(outcome.verdict),
+    "{period.locked}",
+  ]
+}
+
+fn verdict_text(verdict: Verdict) -> Text {
+  match verdict {
+    :qualified => "qualified"
+    :fell_short => "fell short"
+    :open(needed) => "needs {needed}"
+  }
 }
 
 fn status_text(status: Status) -> Text {
