@@ -59,16 +59,23 @@ pub spec fn covers(spans: [Span], day: Day) -> Bool {
   any span in spans { span.first <= day <= span.last }
 }
 
+// Whether the spans are in order, with at least a day between any two.
+pub spec fn are_apart(spans: [Span]) -> Bool {
+  every j in 0..spans.size {
+    every i in 0..j { spans[j].first - spans[i].last > 1 }
+  }
+}
+
 // Joins the spans that overlap or touch, and returns them earliest first.
 pub fn merged(spans: [Span]) -> List<Span> {
   claim every day: Day { covers(result, day) == covers(spans, day) }
-  claim every i in 1..result.size { result[i].first - result[i - 1].last > 1 }
+  claim are_apart(result)
 
   sorted = spans.sorted_by(span => span.first)
   var joined = List<Span>()
   for at, span in sorted {
     invariant every day: Day { covers(joined, day) == covers(sorted[..at], day) }
-    invariant every i in 1..joined.size { joined[i].first - joined[i - 1].last > 1 }
+    invariant are_apart(joined)
     invariant if joined.last() is some(latest) {
       every i in at..sorted.size { latest.first <= sorted[i].first }
     }

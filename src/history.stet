@@ -1,5 +1,5 @@
 // What happened to one driver: hires, shifts, protected leave and departures.
-import ./average { Average, Shift }
+import ./average { Average, Shift, counted_days, worked }
 import ./calendar { Day, Span }
 import ./policy { Weeks }
 
@@ -102,6 +102,9 @@ pub fn History.departed_before(self, today: Day) -> Day? {
 // The average over a span, as it's known at the end of `today`. Later shifts don't count yet, and
 // nor does leave that begins later.
 pub fn History.average(self, span: Span, today: Day) -> Average {
+  claim if span.last <= today { result.hours.units == worked(span, @shifts) }
+  claim if span.last <= today { result.days == counted_days(span, @leaves) }
+
   shifts = @shifts.filter(shift => shift.day <= today)
   leaves = @leaves.filter(leave => leave.first <= today)
   Average.over(span, shifts, leaves)

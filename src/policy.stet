@@ -54,13 +54,18 @@ fn months_from(anchor: Day, offset: Int, count: Months) -> Span {
 
 // Period 0 is the one that the policy gives.
 pub fn Regular.period(self, number: Int) -> Period {
-  offset = number * @lock_months
+  claim if succeeds {
+    result.locked.first == @lock_start(number) and result.locked.last + 1 == @lock_start(number + 1)
+  }
+
   Period {
     kind: :regular,
-    measured: months_from(@measure_from, offset, @measure_months),
-    locked: months_from(@lock_from, offset, @lock_months),
+    measured: months_from(@measure_from, number * @lock_months, @measure_months),
+    locked: Span { first: @lock_start(number), last: @lock_start(number + 1) - 1 },
   }
 }
+
+fn Regular.lock_start(self, number: Int) -> Day { @lock_from.plus_months(number * @lock_months) }
 
 // The number of the first period that someone who's hired on this day is there for all of.
 pub fn Regular.first_number(self, hired: Day) -> Int {
@@ -85,29 +90,83 @@ pub fn Policy.newcomer_period(self, hired: Day) -> Period {
     @newcomer.wait_months,
     @newcomer.lock_months,
   )
-  regular_lock = @regular.period(@regular.first_number(hired)).locked
+  handover = @regular.lock_start(@regular.first_number(hired))
   Period {
     kind: :newcomer,
     measured,
-    locked: Span { first: lock.first, last: max(lock.last, regular_lock.first - 1) },
+    locked: Span { first: lock.first, last: max(lock.last, handover - 1) },
   }
 }
 
 // A driver's newcomer period, and then each of their regular ones that has begun by `today`. If
 // none of those is still being measured, the next one is included too.
 pub fn Policy.periods(self, hired: Day, today: Day) -> List<Period> {
-  var periods: List<Period> = [@newcomer_period(hired)]
-  var number = @regular.first_number(hired)
+  claim if succeeds {
+    result.size >= 2 and every i, period in result { @is_nth(hired, i, period) }
+  }
+
+  claim if succeeds {
+    every i in 2..result.size { is_due(result[i], result[i - 1], today) }
+  }
+
+  claim if succeeds {
+    every next: Period {
+      if @is_nth(hired, result.size, next) { not is_due(next, result[result.size - 1], today) }
+    }
+  }
+
+  // No day falls between two locks, and the last lock is still to come.
+  claim if succeeds {
+    has_no_gaps(result) and result[result.size - 1].locked.first > today
+  }
+
+  first = @regular.first_number(hired)
+  var periods: List<Period> = [@newcomer_period(hired), @regular.period(first)]
   loop {
-    periods.push(@regular.period(number))
-    if @regular.is_latest(number, today) { return periods }
-    number += 1
+    invariant periods.size >= 2 and every i, period in periods { @is_nth(hired, i, period) }
+    invariant every i in 2..periods.size { is_due(periods[i], periods[i - 1], today) }
+    invariant has_no_gaps(periods)
+    invariant periods[periods.size - 1].locked.last + 1
+      == @regular.lock_start(first + periods.size - 1)
+
+    next = @regular.period(first + periods.size - 1)
+    if not is_due(next, periods[periods.size - 1], today) { return periods }
+    periods.push(next)
   }
 }
 
-fn Regular.is_latest(self, number: Int, today: Day) -> Bool {
-  not @period(number).is_finished(today) and @period(number + 1).measured.first > today
+fn is_due(period: Period, previous: Period, today: Day) -> Bool {
+  period.measured.first <= today or previous.is_finished(today)
+}
+
+// Whether this is a driver's nth period, where the newcomer period is number 0.
+spec fn Policy.is_nth(self, hired: Day, n: Int, period: Period) -> Bool {
+  if n == 0 { return @newcomer_period(hired) returns own and period == own }
+
+  @regular.first_number(hired) returns first
+    and Int.min_value() <= first + n - 1 <= Int.max_value()
+    and @regular.period(first + n - 1) returns regular
+    and period == regular
+}
+
+spec fn has_no_gaps(periods: [Period]) -> Bool {
+  every i in 1..periods.size { periods[i].locked.first - periods[i - 1].locked.last <= 1 }
 }
 
 // Whether all of the measuring is done by the end of `today`.
 pub fn Period.is_finished(self, today: Day) -> Bool { @measured.last <= today }
+
+pub proof fn periods_are_only_added(policy: Policy, hired: Day, today: Day, later: Day) {
+  require today <= later
+  require policy.periods(hired, today) returns _, policy.periods(hired, later) returns _
+
+  spec before = policy.periods(hired, today)
+  spec after = policy.periods(hired, later)
+  claim before.size <= after.size and every i in 0..before.size { before[i] == after[i] }
+
+  prove every i in 0..min(before.size, after.size) { before[i] == after[i] }
+  prove if after.size < before.size {
+    policy.is_nth(hired, after.size, before[after.size])
+      and is_due(before[after.size], after[after.size - 1], later)
+  }
+}

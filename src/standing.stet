@@ -1,6 +1,6 @@
 // Decides a driver's standing on a date. This is the library's entry point.
-import ./average { Average, Hours }
-import ./calendar { Day, Span, merged }
+import ./average { Average, Hours, counted_days, worked }
+import ./calendar { Day, Span, are_apart, covers, merged }
 import ./history { History }
 import ./policy { Period, Policy }
 
@@ -18,9 +18,50 @@ pub data Standing {
   outcomes: List<Outcome>,  // The newcomer period, and then the regular ones in order.
 }
 
+// Whether a period has finished by `today`, with enough hours for its days that weren't leave.
+pub spec fn qualifies(policy: Policy, history: History, period: Period, today: Day) -> Bool {
+  period.measured.last <= today
+    and worked(period.measured, history.shifts) * 7
+      >= policy.weekly_hours.units * counted_days(period.measured, history.leaves)
+}
+
+// Whether some period that qualified has this day in its lock, whatever the other periods came to.
+pub spec fn is_earned(outcomes: [Outcome], day: Day) -> Bool {
+  any outcome in outcomes {
+    outcome.verdict is :qualified
+      and outcome.period.locked.first <= day <= outcome.period.locked.last
+  }
+}
+
+// The offers are exactly the earned days, and an eligible driver is told the end of today's run of
+// them.
+pub spec fn Standing.follows_outcomes(self, today: Day) -> Bool {
+  (every day: Day {
+    covers(@offers, day) == (day >= today and is_earned(@outcomes, day))
+  })
+    and match @status {
+      :eligible(through) => today <= through and every day: Day {
+        if today <= day and day - through <= 1 { is_earned(@outcomes, day) == (day <= through) }
+      }
+      :not_eligible(_) => not is_earned(@outcomes, today)
+      :departed(_) => false
+    }
+}
+
 // A driver's standing at the end of `today`, or none if they haven't been hired by then. It fails
 // only if a period falls outside the calendar.
 pub fn Standing.of(policy: Policy, history: History, today: Day) -> Standing? {
+  claim if succeeds {
+    (result is none) == (history.service_start(today, policy.break_weeks) is none)
+  }
+
+  claim if succeeds and result is some(standing) {
+    match history.departed_before(today) {
+      some(last_day) => standing.status == :departed(last_day) and standing.offers.is_empty()
+      none => standing.follows_outcomes(today)
+    }
+  }
+
   hired = try history.service_start(today, policy.break_weeks)
   if history.departed_before(today) is some(last_day) {
     finished =
@@ -36,6 +77,9 @@ fn replay(policy: Policy, history: History, hired: Day, today: Day) -> List<Outc
 }
 
 fn judge(policy: Policy, history: History, period: Period, today: Day) -> Outcome {
+  claim result.period == period
+  claim (result.verdict is :qualified) == qualifies(policy, history, period, today)
+
   average = history.average(period.measured, today)
   verdict: Verdict = if not period.is_finished(today) {
     :open(average.shortfall(policy.weekly_hours))
@@ -51,7 +95,17 @@ fn judge(policy: Policy, history: History, period: Period, today: Day) -> Outcom
 // A period that fell short takes nothing away from one that qualified. That's what makes a lock
 // hold, and an overlap favor the driver.
 fn standing_from(take outcomes: List<Outcome>, today: Day) -> Standing {
+  claim result.outcomes == old outcomes and result.follows_outcomes(today)
+
   offers = locked_days(outcomes.filter(outcome => outcome.verdict is :qualified), today)
+  prove every day: Day {
+    covers(offers, day) == (day >= today and is_earned(outcomes, day))
+  }
+
+  prove covers(offers, today) == (offers.size > 0 and offers[0].has(today)) by {
+    prove if offers.size > 0 { covers(offers, offers[0].first) }
+  }
+
   if offers.first() is some(offer) and offer.has(today) {
     return Standing { status: :eligible(offer.last), offers, outcomes }
   }
@@ -63,5 +117,12 @@ fn standing_from(take outcomes: List<Outcome>, today: Day) -> Standing {
 
 // The days from `today` on that are in any of these periods' locks.
 fn locked_days(outcomes: [Outcome], today: Day) -> List<Span> {
+  claim every day: Day {
+    covers(result, day)
+      == (day >= today and any outcome in outcomes { outcome.period.locked.has(day) })
+  }
+
+  claim are_apart(result)
+
   merged(outcomes.filter_map(outcome => outcome.period.locked.rest_from(today)))
 }
