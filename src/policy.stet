@@ -101,19 +101,7 @@ pub fn Policy.newcomer_period(self, hired: Day) -> Period {
 // A driver's newcomer period, and then each of their regular ones that has begun by `today`. If
 // none of those is still being measured, the next one is included too.
 pub fn Policy.periods(self, hired: Day, today: Day) -> List<Period> {
-  claim if succeeds {
-    result.size >= 2 and every i, period in result { @is_nth(hired, i, period) }
-  }
-
-  claim if succeeds {
-    every i in 2..result.size { is_due(result[i], result[i - 1], today) }
-  }
-
-  claim if succeeds {
-    every next: Period {
-      if @is_nth(hired, result.size, next) { not is_due(next, result[result.size - 1], today) }
-    }
-  }
+  claim if succeeds { @is_schedule(hired, today, result) }
 
   // No day falls between two locks, and the last lock is still to come.
   claim if succeeds {
@@ -139,6 +127,16 @@ fn is_due(period: Period, previous: Period, today: Day) -> Bool {
   period.measured.first <= today or previous.is_finished(today)
 }
 
+// Whether these are a driver's periods, in order, up to the last one that's due.
+pub spec fn Policy.is_schedule(self, hired: Day, today: Day, periods: [Period]) -> Bool {
+  periods.size >= 2
+    and (every i, period in periods { @is_nth(hired, i, period) })
+    and (every i in 2..periods.size { is_due(periods[i], periods[i - 1], today) })
+    and every next: Period {
+      if @is_nth(hired, periods.size, next) { not is_due(next, periods[periods.size - 1], today) }
+    }
+}
+
 // Whether this is a driver's nth period, where the newcomer period is number 0.
 spec fn Policy.is_nth(self, hired: Day, n: Int, period: Period) -> Bool {
   if n == 0 { return @newcomer_period(hired) returns own and period == own }
@@ -156,12 +154,17 @@ spec fn has_no_gaps(periods: [Period]) -> Bool {
 // Whether all of the measuring is done by the end of `today`.
 pub fn Period.is_finished(self, today: Day) -> Bool { @measured.last <= today }
 
-pub proof fn periods_are_only_added(policy: Policy, hired: Day, today: Day, later: Day) {
+pub proof fn periods_are_only_added(
+  policy: Policy,
+  hired: Day,
+  today: Day,
+  before: [Period],
+  later: Day,
+  after: [Period],
+) {
+  require policy.is_schedule(hired, today, before), policy.is_schedule(hired, later, after)
   require today <= later
-  require policy.periods(hired, today) returns _, policy.periods(hired, later) returns _
 
-  spec before = policy.periods(hired, today)
-  spec after = policy.periods(hired, later)
   claim before.size <= after.size and every i in 0..before.size { before[i] == after[i] }
 
   prove every i in 0..min(before.size, after.size) { before[i] == after[i] }

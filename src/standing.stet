@@ -2,7 +2,9 @@
 import ./average { Average, Hours, counted_days, worked }
 import ./calendar { Day, Span, are_apart, covers, merged }
 import ./history { History }
-import ./policy { Period, Policy }
+import ./policy { Period, Policy, periods_are_only_added }
+
+part lock
 
 // An open period is still being measured, and takes `needed` more hours to qualify.
 pub type Verdict = qualified | fell_short | open(needed: Hours)
@@ -24,6 +26,21 @@ pub spec fn qualifies(policy: Policy, history: History, period: Period, today: D
     and worked(period.measured, history.shifts) * 7
       >= policy.weekly_hours.units * counted_days(period.measured, history.leaves)
 }
+
+// Whether there's an outcome for each of the driver's periods, and just the right ones qualified.
+pub spec fn is_replay(
+  outcomes: [Outcome],
+  policy: Policy,
+  history: History,
+  hired: Day,
+  today: Day,
+) -> Bool {
+  policy.is_schedule(hired, today, periods_of(outcomes)) and every outcome in outcomes {
+    (outcome.verdict is :qualified) == qualifies(policy, history, outcome.period, today)
+  }
+}
+
+pub spec fn periods_of(outcomes: [Outcome]) -> [Period] { outcomes.map(outcome => outcome.period) }
 
 // Whether some period that qualified has this day in its lock, whatever the other periods came to.
 pub spec fn is_earned(outcomes: [Outcome], day: Day) -> Bool {
@@ -62,6 +79,11 @@ pub fn Standing.of(policy: Policy, history: History, today: Day) -> Standing? {
     }
   }
 
+  claim if succeeds and result is some(standing) and standing.status is not :departed(_) {
+    history.service_start(today, policy.break_weeks) is some(start)
+      and is_replay(standing.outcomes, policy, history, start, today)
+  }
+
   hired = try history.service_start(today, policy.break_weeks)
   if history.departed_before(today) is some(last_day) {
     finished =
@@ -73,7 +95,12 @@ pub fn Standing.of(policy: Policy, history: History, today: Day) -> Standing? {
 }
 
 fn replay(policy: Policy, history: History, hired: Day, today: Day) -> List<Outcome> {
-  policy.periods(hired, today).map(period => judge(policy, history, period, today))
+  claim if succeeds { is_replay(result, policy, history, hired, today) }
+
+  periods = policy.periods(hired, today)
+  outcomes = periods.map(period => judge(policy, history, period, today))
+  prove periods_of(outcomes) == periods
+  outcomes
 }
 
 fn judge(policy: Policy, history: History, period: Period, today: Day) -> Outcome {
