@@ -69,3 +69,12 @@ test "a lock can't begin before its measuring ends" {
 test "a period past the calendar's end is a failure" {
   expect yearly().periods(on("9998-06-01"), on("9998-06-01")) fails OutsideCalendar {}
 }
+
+test "any policy gives a newcomer both kinds of period, or runs out of calendar" (
+  policy: Policy,
+  hired: Day,
+) {
+  periods = policy.periods(hired, hired) catch OutsideCalendar(_) { return }
+  expect periods.map(period => period.kind) == [:newcomer, :regular]
+  expect periods.all(period => period.measured.first >= hired)
+}
