@@ -15,3 +15,19 @@ SPEC.md is a short brief. Where it's silent, the program follows the look-back m
 5. **Coverage is earned.** Nobody is offered a day that no finished period earned, or anything after they've left.
 6. **The hours that I'm told I need are right.** Working them qualifies me, and working any less doesn't.
 7. **I don't fall between periods.** From my first lock on, every day has a period that decides it.
+
+## Other rules
+- An average is the period's hours over its weeks, where a week is seven days that aren't protected leave.
+- A shift counts wholly on its date. Rows for the same day add up, even identical ones.
+- Only protected leave is left out. Paid time off that should count as hours is entered as shifts.
+- A regular period applies only to a driver who was hired by its first day.
+- With `first_of_month`, hours before that day don't count toward the newcomer's period.
+- A newcomer's lock that would end before their first regular lock begins is extended to meet it, whichever way it came out.
+- A period earns coverage only once it has finished. Until then, one that already has its hours needs 0.00.
+- "Eligible through" runs on through every adjoining lock that has been earned. "Not eligible through" ends the day before the earliest lock that has been earned, or still could be.
+- Leave lowers the hours needed from the day that it begins, by its whole recorded length.
+- Hours needed are rounded up to a hundredth, and a shown average is rounded down. Neither is used to decide.
+- Only a departure begins a break, and weeks with no shifts never do. The days of a short break count in the average, with no hours.
+- A period that would begin on a day that its month lacks begins on that month's last day.
+- One bad row refuses the whole history, whatever its date. So does a hire while employed, or a shift, leave or departure while not employed. That includes leave that runs past a departure.
+- Names are compared exactly, apart from spaces around them.
