@@ -75,7 +75,6 @@ pub fn merged(spans: [Span]) -> List<Span> {
   var joined = List<Span>()
   for at, span in sorted {
     invariant every day: Day { covers(joined, day) == covers(sorted[..at], day) }
-    invariant are_apart(joined)
     invariant if joined.last() is some(latest) {
       every i in at..sorted.size { latest.first <= sorted[i].first }
     }

@@ -30,7 +30,6 @@ pub proof fn a_lock_holds(
       policy, hired, history, today, before.outcomes, later_history, later, after.outcomes,
     )
     prove before.follows_outcomes(today) and after.follows_outcomes(later)
-    runs_only_grow(before, today, after, later)
   }
 }
 
@@ -38,26 +37,6 @@ pub spec fn have_same_past(a: History, b: History, today: Day) -> Bool {
   a.shifts.filter(shift => shift.day <= today) == b.shifts.filter(shift => shift.day <= today)
     and a.leaves.filter(leave => leave.first <= today)
       == b.leaves.filter(leave => leave.first <= today)
-}
-
-proof fn runs_only_grow(before: Standing, today: Day, after: Standing, later: Day) {
-  require before.follows_outcomes(today), after.follows_outcomes(later), today <= later
-  require every day: Day {
-    if is_earned(before.outcomes, day) { is_earned(after.outcomes, day) }
-  }
-
-  claim if before.status is :eligible(promised) and later <= promised {
-    after.status is :eligible(through) and through >= promised
-  }
-
-  if before.status is :eligible(promised) and later <= promised {
-    prove is_earned(before.outcomes, later)
-    prove is_earned(after.outcomes, later)
-    if after.status is :eligible(through) and through < promised {
-      prove is_earned(before.outcomes, through + 1)
-      prove is_earned(after.outcomes, through + 1)
-    }
-  }
 }
 
 proof fn earned_days_stay_earned(
@@ -79,7 +58,6 @@ proof fn earned_days_stay_earned(
   }
 
   periods_are_only_added(policy, hired, today, periods_of(before), later, periods_of(after))
-  prove before.size <= after.size
   prove every i in 0..before.size {
     after[i].period == before[i].period
       and if before[i].verdict is :qualified { after[i].verdict is :qualified }

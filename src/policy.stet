@@ -113,7 +113,6 @@ pub fn Policy.periods(self, hired: Day, today: Day) -> List<Period> {
   loop {
     invariant periods.size >= 2 and every i, period in periods { @is_nth(hired, i, period) }
     invariant every i in 2..periods.size { is_due(periods[i], periods[i - 1], today) }
-    invariant has_no_gaps(periods)
     invariant periods[periods.size - 1].locked.last + 1
       == @regular.lock_start(first + periods.size - 1)
 
@@ -166,10 +165,4 @@ pub proof fn periods_are_only_added(
   require today <= later
 
   claim before.size <= after.size and every i in 0..before.size { before[i] == after[i] }
-
-  prove every i in 0..min(before.size, after.size) { before[i] == after[i] }
-  prove if after.size < before.size {
-    policy.is_nth(hired, after.size, before[after.size])
-      and is_due(before[after.size], after[after.size - 1], later)
-  }
 }

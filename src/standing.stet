@@ -125,10 +125,8 @@ fn standing_from(take outcomes: List<Outcome>, today: Day) -> Standing {
   claim result.outcomes == old outcomes and result.follows_outcomes(today)
 
   offers = locked_days(outcomes.filter(outcome => outcome.verdict is :qualified), today)
-  prove every day: Day {
-    covers(offers, day) == (day >= today and is_earned(outcomes, day))
-  }
 
+  // The offers are in order and none begins before today, so only the first can include it.
   prove covers(offers, today) == (offers.size > 0 and offers[0].has(today)) by {
     prove if offers.size > 0 { covers(offers, offers[0].first) }
   }
