@@ -58,7 +58,7 @@ pub fn FleetReader.add_line(edit self, line: [u8]) { @accept(@rows.add_line(line
 // Returns the drivers, sorted by name.
 pub fn FleetReader.finish(take self) -> List<Driver> {
   @accept(@rows.end())
-  if not csv.column_names<Row>().all(name => @rows.names.has(name)) { fail FleetError.no_header }
+  @check_header()
 
   var drivers = List<Driver>()
   for name, events in take @events {
@@ -75,6 +75,7 @@ fn FleetReader.accept(edit self, progress: csv.LineResult) {
     :need_input => {}
     :invalid(kind) => fail FleetError.bad_row(@rows.error_line(), "{kind.message()}")
     :row => {
+      if @events.is_empty() { @check_header() }
       row = @rows.decode<Row>(csv.RecordOptions { trim_cells: true }) catch e {
         hint = if e.hint.is_empty() { "" } else { " ({e.hint})" }
         fail FleetError.bad_row(e.line, "{e.column} {e.message}{hint}")
@@ -84,4 +85,8 @@ fn FleetReader.accept(edit self, progress: csv.LineResult) {
       @events.get_or_insert(row.driver, []).push(event)
     }
   }
+}
+
+fn FleetReader.check_header(self) {
+  if not csv.column_names<Row>().all(name => @rows.names.has(name)) { fail FleetError.no_header }
 }

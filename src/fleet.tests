@@ -36,6 +36,8 @@ test "rows in any order are gathered by driver" {
 test "a file needs a header, but no rows" {
   expect read_fleet(header).is_empty()
   expect read_fleet(each("", "ana,hire,2027-01-04")) fails :no_header
+  expect read_fleet("ana,hire,2027-01-04,,\nana,shift,2027-01-04,8,") fails :no_header
+  expect read_fleet("driver,event,date,hours\nana,hire,2027-01-04,") fails :no_header
 }
 
 test refusal {
