@@ -33,6 +33,17 @@ test "rows in any order are gathered by driver" {
   ])
 }
 
+test "identical rows add up" {
+  row = "ana,shift,2027-01-04,4,"
+  drivers = read_fleet("{header}\nana,hire,2027-01-04,,\n{row}\n{row}")
+  expect drivers[0].history.shifts.map(shift => shift.hours) == [4, 4]
+}
+
+test "names that differ in case are different drivers" {
+  drivers = read_fleet("{header}\nana,hire,2027-01-04,,\nAna,hire,2027-01-04,,")
+  expect drivers.map(driver => driver.name) == ["Ana", "ana"]
+}
+
 test "a file needs a header, but no rows" {
   expect read_fleet(header).is_empty()
   expect read_fleet(each("", "ana,hire,2027-01-04")) fails :no_header
@@ -41,18 +52,25 @@ test "a file needs a header, but no rows" {
 }
 
 test refusal {
-  "ana,shift,2027-01-04,24,"                   => "accepted"
-  "ana,shift,2027-01-04,7.5000,"               => "accepted"
-  "ana,shift,2027-01-04,24.01,"                => "line 3: hours must be 0 to 24"
-  "ana,shift,2027-01-04,-1,"                   => "line 3: hours must be 0 to 24"
-  "ana,shift,2027-01-04,7.999,"                => "line 3: hours must be a number with at most 2 decimal places"
-  "ana,shift,2027-02-30,8,"                    => "line 3: date must be a date, such as 2027-01-31"
-  "ana,vacation,2027-01-04,,"                  => "line 3: event must be one of the allowed values (hire, shift, protected_leave, departure)"
-  " ,hire,2027-01-04,,"                        => "line 3: driver can't be blank"
-  "ana,shift,2027-01-04"                       => "line 3: a row has a different number of cells than the header"
-  "\"ana,shift,2027-01-04,8,"                  => "line 3: a quote isn't closed"
-  "ana,shift,2027-01-04,,"                     => "line 3: a shift needs hours, and takes no through date"
-  "ana,departure,2027-01-04,8,"                => "line 3: a departure takes neither hours nor a through date"
-  "ana,protected_leave,2027-01-05,,2027-01-04" => "line 3: {EventName.protected_leave.usage}"
-  "anna,shift,2027-01-04,8,"                   => "driver anna: a shift while not employed, on 2027-01-04"
+  "ana,shift,2027-01-04,24,"                    => "accepted"
+  "ana,shift,2027-01-04,7.5000,"                => "accepted"
+  "ana,shift,2027-01-04,24.01,"                 => "line 3: hours must be 0 to 24"
+  "ana,shift,2027-01-04,-1,"                    => "line 3: hours must be 0 to 24"
+  "ana,shift,2027-01-04,7.999,"                 => "line 3: hours must be a number with at most 2 decimal places"
+  "ana,shift,2027-02-30,8,"                     => "line 3: date must be a date, such as 2027-01-31"
+  "ana,vacation,2027-01-04,,"                   => "line 3: event must be one of the allowed values (hire, shift, protected_leave, departure)"
+  " ,hire,2027-01-04,,"                         => "line 3: driver can't be blank"
+  "ana,shift,2027-01-04"                        => "line 3: a row has a different number of cells than the header"
+  "\"ana,shift,2027-01-04,8,"                   => "line 3: a quote isn't closed"
+  "ana,shift,2027-01-04,,"                      => "line 3: a shift needs hours, and takes no through date"
+  "ana,departure,2027-01-04,8,"                 => "line 3: a departure takes neither hours nor a through date"
+  "bo,hire,2027-01-04,8,"                       => "line 3: {EventName.hire.usage}"
+  "bo,hire,2027-01-04,,2027-01-05"              => "line 3: {EventName.hire.usage}"
+  "ana,shift,2027-01-04,8,2027-01-05"           => "line 3: {EventName.shift.usage}"
+  "ana,departure,2027-01-04,,2027-01-05"        => "line 3: {EventName.departure.usage}"
+  "ana,protected_leave,2027-01-05,,2027-01-05"  => "accepted"
+  "ana,protected_leave,2027-01-05,,"            => "line 3: {EventName.protected_leave.usage}"
+  "ana,protected_leave,2027-01-05,8,2027-01-06" => "line 3: {EventName.protected_leave.usage}"
+  "ana,protected_leave,2027-01-05,,2027-01-04"  => "line 3: {EventName.protected_leave.usage}"
+  "anna,shift,2027-01-04,8,"                    => "driver anna: a shift while not employed, on 2027-01-04"
 }

@@ -14,6 +14,13 @@ pub fn departure(day: Text) -> Event { :departure(on(day)) }
 
 pub fn shift_on(day: Text, hours: ShiftHours) -> Event { :shift(Shift { day: on(day), hours }) }
 
+// A shift on each of these days.
+pub fn daily(first: Text, last: Text, hours: ShiftHours) -> List<Event> {
+  var events = List<Event>()
+  for day in on(first)..=on(last) { events.push(:shift(Shift { day, hours })) }
+  events
+}
+
 pub fn leave_over(first: Text, last: Text) -> Event { :protected_leave(span(first, last)) }
 
 // Measures from October 15, for the calendar year that follows.

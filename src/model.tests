@@ -4,8 +4,10 @@ import random
 import time
 import ./average { Average, Hours, Shift }
 import ./calendar { Day, Span }
+import ./fleet { FleetReader }
 import ./history { Event, History }
 import ./policy { Newcomer, Period, Policy, Regular }
+import ./report
 import ./standing { Outcome, Standing, Status, Verdict }
 
 const diary_start: Day = 19_700  // In December 2023.
@@ -36,7 +38,7 @@ fn random_policy(edit rng: random.Rng) -> Policy {
 }
 
 // Returns one career twice over, as a diary and as shuffled events. Its hours stay near the
-// threshold.
+// threshold, and some of its days have two identical shifts.
 fn random_career(edit rng: random.Rng) -> (List<Entry>, List<Event>) {
   var diary = List.filled(diary_days, Entry {}), events = List<Event>()
   var first = rng.below(60), hours: Hours = 4
@@ -58,7 +60,12 @@ fn random_career(edit rng: random.Rng) -> (List<Entry>, List<Event>) {
 
       if diary[at].on_leave_since is none or rng.below(50) == 0 {
         diary[at].hours = hours
-        events.push(:shift(Shift { day, hours }))
+        if rng.below(10) == 0 {
+          half = Shift { day, hours: Hours.units(hours.units / 2) }
+          events.extend([:shift(half), :shift(half)])
+        } else {
+          events.push(:shift(Shift { day, hours }))
+        }
       }
     }
 
@@ -207,5 +214,65 @@ test "what a driver is told one day still holds the next" (seed: u64) {
     }
 
     told = status
+  }
+}
+
+fn csv_row(name: Str, event: Event) -> Text {
+  match event {
+    :hire(day) => "{name},hire,{day},,"
+    :shift(shift) => "{name},shift,{shift.day},{shift.hours},"
+    :protected_leave(leave) => "{name},protected_leave,{leave.first},,{leave.last}"
+    :departure(day) => "{name},departure,{day},,"
+  }
+}
+
+fn model_cells(name: Text, standing: Standing) -> List<Text> {
+  status = match standing.status {
+    :eligible(through) => "eligible through {through}"
+    :not_eligible(through) => "not eligible through {through}"
+    :departed(last_day) => "departed on {last_day}"
+  }
+
+  offers = standing.offers.map(offer => "{offer.first} to {offer.last}")
+  var targets = List<Text>()
+  for outcome in standing.outcomes {
+    measured = outcome.period.measured
+    if outcome.verdict is :open(needed) {
+      targets.push("{needed} in {measured.first} to {measured.last}")
+    }
+  }
+
+  cells: List<Text> = [name, status, offers.join("; "), targets.join("; ")]
+  cells.map(cell => if cell.is_empty() { "-" } else { cell })
+}
+
+// Columns are at least two spaces apart.
+fn printed_cells(line: Str) -> List<Text> {
+  line.split_text("  ").filter(cell => not cell.is_blank()).map(cell => "{cell.trim()}")
+}
+
+test "a fleet's roster, from its shuffled CSV rows, matches the model's" (seed: u64) {
+  var rng = random.new(seed)
+  policy = random_policy(edit rng)
+  var diaries = Map<Text, List<Entry>>(), rows = List<Text>()
+  for name in ["ana", "ben", "cruz"] {
+    (diary, events) = random_career(edit rng)
+    diaries[name] = diary
+    rows.extend(events.map(event => csv_row(name, event)))
+  }
+
+  rng.shuffle(edit rows)
+  var reader = FleetReader.new()
+  reader.add_line("driver,event,date,hours,through")
+  for row in rows { reader.add_line(row) }
+  drivers = reader.finish()
+
+  // On the first of these days, some of the drivers may not have been hired.
+  for offset in [rng.below(60), rng.below(diary_days), rng.below(diary_days)] {
+    today = diary_start + Day(offset)
+    expect report.roster(policy, drivers, today).lines()[1..].map(line => printed_cells(line))
+      == diaries.filter_map(
+        (name, diary) => model_cells(name, try model_standing(policy, diary, today))
+      )
   }
 }

@@ -2,15 +2,8 @@
 //   newcomer  measured 2024-05-10 to 2025-05-09  locked 2025-07-01 to 2026-06-30
 //   regular   measured 2024-10-15 to 2025-10-14  locked for 2026
 //   regular   measured 2025-10-15 to 2026-10-14  locked for 2027
-import ./average { Shift, ShiftHours }
-import ./helpers { departure, hire, leave_over, on, shift_on, span, yearly }
+import ./helpers { daily, departure, hire, leave_over, on, shift_on, span, yearly }
 import ./history { Event }
-
-fn daily(first: Text, last: Text, hours: ShiftHours) -> List<Event> {
-  var events = List<Event>()
-  for day in on(first)..=on(last) { events.push(:shift(Shift { day, hours })) }
-  events
-}
 
 fn standing_on(today: Text, take events: List<Event>) -> Standing {
   events.push(hire("2024-05-10"))

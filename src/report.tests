@@ -1,0 +1,24 @@
+import ./helpers { daily, hire, on, yearly }
+import ./history { History }
+
+// This driver earns their newcomer's lock, just misses the first regular one, and earns the second.
+fn driver_with_a_gap() -> Driver {
+  events = daily("2024-10-10", "2024-10-14", 24)
+    + daily("2024-10-15", "2025-10-14", 4.25)
+    + daily("2025-10-15", "2026-10-14", 5)
+    + [hire("2024-10-10")]
+  Driver { name: "gil", history: History.of(events) }
+}
+
+test "the roster prints every offer" {
+  expected = """
+    Driver  Standing                     Offer coverage                                      Hours needed
+    gil     eligible through 2026-11-30  2026-11-01 to 2026-11-30; 2027-01-01 to 2027-12-31  1564.29 in 2026-10-15 to 2027-10-14
+    """
+  expect roster(yearly(), [driver_with_a_gap()], on("2026-11-01")) == "{expected}\n"
+}
+
+test "a period that already has its hours is printed as needing none" {
+  expect roster(yearly(), [driver_with_a_gap()], on("2026-10-01"))
+    .contains("  0.00 in 2025-10-15 to 2026-10-14\n")
+}
