@@ -19,6 +19,26 @@ pub type History {
   pub readonly leaves: List<Span> = [],
 }
 
+// Whether a history holds just these events, in whatever order they came. Nothing is dropped,
+// repeated or made up, even where two shifts are identical.
+pub spec fn History.is_record_of(self, events: [Event]) -> Bool {
+  (every shift: Shift { @shifts.count_of(shift) == events.count_of(:shift(shift)) })
+    and (every leave: Span {
+      @leaves.count_of(leave) == events.count_of(:protected_leave(leave))
+    })
+    and are_spells_of(@spells, events)
+}
+
+// Every hire begins a spell, and every departure ends one. Nothing else does.
+spec fn are_spells_of(spells: [Spell], events: [Event]) -> Bool {
+  (every day: Day {
+    events.has(:hire(day)) == any spell in spells { spell.hired == day }
+  })
+    and every day: Day {
+      events.has(:departure(day)) == any spell in spells { spell.departed == day }
+    }
+}
+
 // Each of these means that an event is missing or misdated, and a guess could cost a driver
 // coverage.
 pub table Conflict | message: LogLine {
@@ -36,9 +56,16 @@ Inconsistent is Shown {
 
 // Events may be in any order. It fails if they contradict each other.
 pub fn History.of(take events: List<Event>) -> History {
+  claim if succeeds { result.is_record_of(old events) }
+
   events.sort_by(event => event.order())
   var history = History {}
-  for event in events { history.record(event) }
+  for at, event in events {
+    invariant history.is_record_of(events[..at])
+
+    history.record(event)
+  }
+
   history
 }
 
