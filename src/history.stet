@@ -3,6 +3,8 @@ import ./average { Average, Shift, counted_days, worked }
 import ./calendar { Day, Span }
 import ./policy { Weeks }
 
+part employment
+
 // A rehire is another `hire`. A departure's day is the last one of the employment.
 pub type Event = hire(Day) | shift(Shift) | protected_leave(Span) | departure(Day)
 
@@ -17,6 +19,25 @@ pub type History {
   pub readonly spells: List<Spell> = [],  // Earliest first.
   pub readonly shifts: List<Shift> = [],
   pub readonly leaves: List<Span> = [],
+}
+  claim are_in_order(@spells)
+
+// Each spell ends before the next begins, and knows how many days lie between the two.
+spec fn are_in_order(spells: [Spell]) -> Bool {
+  (every spell in spells {
+    if spell.departed is some(last) { spell.hired <= last }
+  })
+    and (every j in 0..spells.size {
+      every i in 0..j { spells[i].departed is some(last) and last < spells[j].hired }
+    })
+    and every i, spell in spells {
+      match spell.days_away {
+        none => i == 0
+        some(days) => i > 0
+          and spells[i - 1].departed is some(last)
+          and days == Int(spell.hired) - Int(last) - 1
+      }
+    }
 }
 
 // Whether a history holds just these events, in whatever order they came. Nothing is dropped,
@@ -69,6 +90,15 @@ pub fn History.of(take events: List<Event>) -> History {
   history
 }
 
+// The day that an event happens on, or begins on.
+pub spec fn Event.day(self) -> Day {
+  match self {
+    :hire(day) | :departure(day) => day
+    :shift(shift) => shift.day
+    :protected_leave(leave) => leave.first
+  }
+}
+
 // Within a day, a hire comes first and a departure last.
 fn Event.order(self) -> (Day, Int) {
   match self {
@@ -80,6 +110,12 @@ fn Event.order(self) -> (Day, Int) {
 }
 
 fn History.record(edit self, event: Event) {
+  // Events come in the order of their days.
+  proved require every spell in @spells {
+    spell.hired <= event.day()
+      and if event is :hire(day) and spell.departed is some(last) { last < day }
+  }
+
   is_employed = @spells.last() is some(latest) and latest.departed is none
   match event {
     :hire(day) => {
