@@ -3,7 +3,7 @@ import ./average { Average, Shift, counted_days, worked }
 import ./calendar { Day, Span }
 import ./policy { Weeks }
 
-part employment
+part employment, consistency
 
 // A rehire is another `hire`. A departure's day is the last one of the employment.
 pub type Event = hire(Day) | shift(Shift) | protected_leave(Span) | departure(Day)
@@ -77,13 +77,18 @@ Inconsistent is Shown {
 
 // Events may be in any order. It fails if they contradict each other.
 pub fn History.of(take events: List<Event>) -> History {
+  claim succeeds == is_consistent(old events)
   claim if succeeds { result.is_record_of(old events) }
 
   events.sort_by(event => event.order())
+  proof order_makes_no_difference(events, old events)
   var history = History {}
   for at, event in events {
-    invariant history.is_record_of(events[..at])
+    invariant history.is_record_of(events[..at]) and is_consistent(events[..at])
 
+    proof what_fits_is_consistent(history, events[..at], event)
+    proof later_events_mend_nothing(events, at + 1)
+    prove events[..at + 1] == events[..at] + [event]
     history.record(event)
   }
 
@@ -115,6 +120,8 @@ fn History.record(edit self, event: Event) {
     spell.hired <= event.day()
       and if event is :hire(day) and spell.departed is some(last) { last < day }
   }
+
+  claim succeeds == (old self).fits(event)
 
   is_employed = @spells.last() is some(latest) and latest.departed is none
   match event {

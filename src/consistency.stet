@@ -1,0 +1,191 @@
+// Which events contradict each other, and the proof that a history refuses those and no others.
+part of history
+
+// This says nothing of the order that the events are listed in.
+pub spec fn is_consistent(events: [Event]) -> Bool {
+  opaque
+
+  has_no_repeats(events)
+    and departs_before_each_rehire(events)
+    and (every event in events { is_employed_on(events, event.day()) })
+    and leave_ends_by_each_departure(events)
+}
+
+spec fn has_no_repeats(events: [Event]) -> Bool {
+  every day: Day {
+    events.count_of(:hire(day)) <= 1 and events.count_of(:departure(day)) <= 1
+  }
+}
+
+spec fn departs_before_each_rehire(events: [Event]) -> Bool {
+  every hired: Day {
+    every rehired: Day {
+      if events.has(:hire(hired)) and events.has(:hire(rehired)) and hired < rehired {
+        departs_between(events, hired, rehired)
+      }
+    }
+  }
+}
+
+spec fn leave_ends_by_each_departure(events: [Event]) -> Bool {
+  every leave: Span {
+    if events.has(:protected_leave(leave)) { not departs_between(events, leave.first, leave.last) }
+  }
+}
+
+// Whether this can be the next event of a history.
+spec fn History.fits(self, event: Event) -> Bool {
+  is_employed = @spells.size > 0 and @spells[@spells.size - 1].departed is none
+  match event {
+    :hire(_) => not is_employed
+    :departure(day) => is_employed and every leave in @leaves { leave.last <= day }
+    else => is_employed
+  }
+}
+
+spec fn is_no_later(a: Event, b: Event) -> Bool {
+  a.day() < b.day()
+    or a.day() == b.day()
+      and (a is :hire(_) or b is :departure(_) or a is not :departure(_) and b is not :hire(_))
+}
+
+proof fn order_makes_no_difference(a: [Event], b: [Event]) {
+  require is_permutation(a, b)
+
+  claim is_consistent(a) == is_consistent(b)
+
+  prove every event: Event {
+    a.count_of(event) == b.count_of(event) and a.has(event) == b.has(event)
+  }
+
+  prove has_no_repeats(a) == has_no_repeats(b)
+  prove departs_before_each_rehire(a) == departs_before_each_rehire(b)
+  prove leave_ends_by_each_departure(a) == leave_ends_by_each_departure(b)
+  prove every day: Day { is_employed_on(a, day) == is_employed_on(b, day) }
+}
+
+proof fn what_fits_is_consistent(history: History, done: [Event], next: Event) {
+  require history.is_record_of(done), is_consistent(done)
+  require every event in done { is_no_later(event, next) }
+
+  claim history.fits(next) == is_consistent(done + [next])
+
+  spec all = done + [next]
+  prove every event: Event { all.has(event) == (done.has(event) or event == next) }
+  if history.spells.last() is some(latest) {
+    prove done.has(:hire(latest.hired))
+    prove every day: Day {
+      if done.has(:hire(day)) { day <= latest.hired }
+    }
+
+    match latest.departed {
+      none => {
+        prove every day: Day {
+          if done.has(:departure(day)) { day < latest.hired }
+        }
+
+        prove every leave: Span {
+          history.leaves.has(leave) == done.has(:protected_leave(leave))
+        }
+
+        after_a_hire(done, latest.hired, next, all)
+      }
+      some(last) => {
+        prove done.has(:departure(last))
+        after_a_departure(done, last, next, all)
+      }
+    }
+  } else {
+    prove every day: Day { not done.has(:hire(day)) }
+    prove done.is_empty() by {
+      prove if done.size > 0 { is_employed_on(done, done[0].day()) }
+    }
+
+    prove is_employed_on(all, next.day()) == (next is :hire(_))
+  }
+}
+
+spec fn is_one_more(all: [Event], done: [Event], next: Event) -> Bool {
+  (every event: Event {
+    all.count_of(event) == done.count_of(event) + if event == next { 1 } else { 0 }
+  })
+    and (every event: Event { all.has(event) == (done.has(event) or event == next) })
+    and every event in done { is_no_later(event, next) }
+}
+
+proof fn after_a_hire(done: [Event], hired: Day, next: Event, all: [Event]) {
+  require is_consistent(done), is_one_more(all, done, next), done.has(:hire(hired))
+  require every day: Day {
+    if done.has(:departure(day)) { day < hired }
+  }
+
+  claim is_consistent(all) == match next {
+    :hire(_) => false
+    :departure(day) => every leave: Span {
+      if done.has(:protected_leave(leave)) { leave.last <= day }
+    }
+    else => true
+  }
+
+  prove hired <= next.day()
+  prove not departs_between(all, hired, next.day())
+
+  if next is :hire(day) {
+    prove not (has_no_repeats(all) and departs_before_each_rehire(all)) by { cases day == hired }
+  } else {
+    prove has_no_repeats(all)
+    prove departs_before_each_rehire(all)
+    prove is_employed_on(all, next.day())
+    prove every event in done { is_employed_on(all, event.day()) }
+    prove every event in all { is_employed_on(all, event.day()) }
+    if next is :departure(day) {
+      prove leave_ends_by_each_departure(all) == every leave: Span {
+        if done.has(:protected_leave(leave)) { leave.last <= day }
+      }
+    } else {
+      prove leave_ends_by_each_departure(all)
+    }
+  }
+}
+
+proof fn after_a_departure(done: [Event], last: Day, next: Event, all: [Event]) {
+  require is_consistent(done), is_one_more(all, done, next), done.has(:departure(last))
+  require every day: Day {
+    if done.has(:hire(day)) { day <= last }
+  }
+
+  claim is_consistent(all) == (next is :hire(_))
+
+  prove all.has(:departure(last)) and all.has(next)
+
+  if next is :hire(day) {
+    prove last < day
+    prove has_no_repeats(all)
+    prove departs_before_each_rehire(all)
+    prove is_employed_on(all, day)
+    prove every event in done { is_employed_on(all, event.day()) }
+    prove every event in all { is_employed_on(all, event.day()) }
+    prove leave_ends_by_each_departure(all)
+  } else if last < next.day() {
+    prove not is_employed_on(all, next.day())
+  } else {
+    prove next == :departure(last)
+    prove not has_no_repeats(all)
+  }
+}
+
+proof fn later_events_mend_nothing(sorted: [Event], count: Int) {
+  require 0 <= count <= sorted.size
+  require every j in 0..sorted.size {
+    every i in 0..j { is_no_later(sorted[i], sorted[j]) }
+  }
+
+  claim if is_consistent(sorted) { is_consistent(sorted[..count]) }
+
+  if is_consistent(sorted) {
+    prove has_no_repeats(sorted[..count])
+    prove departs_before_each_rehire(sorted[..count])
+    prove leave_ends_by_each_departure(sorted[..count])
+    prove every event in sorted[..count] { is_employed_on(sorted[..count], event.day()) }
+  }
+}
