@@ -1,9 +1,68 @@
 // The proof that a lock holds, which compares a driver's standings on two dates.
 part of standing
 
-// A driver who's eligible through some date is still eligible on every day up to it, and through at
-// least that date, whatever shifts and leave come after today. The only exceptions are that they've
-// departed, or have started over after a long break.
+// What a driver was told on one day, and what that was worked out from.
+pub spec data Report { events: List<Event>, history: History, today: Day, standing: Standing }
+
+// This is what `History.of` and then `Standing.of` claim of their answers.
+pub spec fn Report.is_right(self, policy: Policy) -> Bool {
+  is_consistent(@events)
+    and @history.is_record_of(@events)
+    and @standing.is_right(policy, @history, @today)
+}
+
+// Whether this report is on the same day as the other or later, with no past event corrected.
+pub spec fn Report.follows(self, earlier: Report) -> Bool {
+  earlier.today <= @today and have_same_past_events(earlier.events, @events, earlier.today)
+}
+
+// Whether the driver is employed, and hasn't started over since that day.
+pub spec fn Report.is_in_service_since(self, since: Day, policy: Policy) -> Bool {
+  is_employed_on(@events, @today) and every day: Day {
+    if since < day <= @today { not is_fresh_start(@events, day, policy.break_weeks) }
+  }
+}
+
+// Whether a driver still has all the coverage that they were told of, from `today` on.
+pub spec fn Standing.keeps_coverage_of(self, earlier: Standing, today: Day) -> Bool {
+  (every day: Day {
+    if day >= today and covers(earlier.offers, day) { covers(@offers, day) }
+  })
+    and if earlier.status is :eligible(promised) and today <= promised {
+      @status is :eligible(through) and through >= promised
+    }
+}
+
+// A driver who doesn't depart keeps their coverage, whatever else happens after today.
+pub proof fn no_drop_in_hours_ends_a_lock(policy: Policy, before: Report, after: Report) {
+  require before.is_right(policy), after.is_right(policy), after.follows(before)
+  require is_employed_on(after.events, before.today),
+    not departs_between(after.events, before.today, after.today)
+
+  claim after.standing.keeps_coverage_of(before.standing, after.today)
+
+  staying_on_is_no_break(after.events, before.today, after.today, policy.break_weeks)
+  no_short_break_ends_a_lock(policy, before, after)
+}
+
+// So does one who departs, once they're back, unless they were away for long enough to start over.
+pub proof fn no_short_break_ends_a_lock(policy: Policy, before: Report, after: Report) {
+  require before.is_right(policy), after.is_right(policy), after.follows(before)
+  require after.is_in_service_since(before.today, policy)
+
+  claim after.standing.keeps_coverage_of(before.standing, after.today)
+
+  service_goes_on(
+    before.events, before.history, before.today, after.events, after.history, after.today,
+    policy.break_weeks,
+  )
+  a_lock_holds(
+    policy, before.history, before.today, before.standing, after.history, after.today,
+    after.standing,
+  )
+}
+
+// The same, in terms of two histories.
 pub proof fn a_lock_holds(
   policy: Policy,
   history: History,
@@ -13,30 +72,21 @@ pub proof fn a_lock_holds(
   later: Day,
   after: Standing,
 ) {
-  require Standing.of(policy, history, today) returns some(standing) and standing == before
-  require Standing.of(policy, later_history, later) returns some(standing) and standing == after
+  require before.is_right(policy, history, today), after.is_right(policy, later_history, later)
   require today <= later, have_same_past(history, later_history, today)
-  require after.status is not :departed(_)
+  require later_history.departed_before(later) is none
   require later_history.service_start(later, policy.break_weeks)
     == history.service_start(today, policy.break_weeks)
 
-  claim if before.status is :eligible(promised) and later <= promised {
-    after.status is :eligible(through) and through >= promised
-  }
+  claim after.keeps_coverage_of(before, later)
 
-  if before.status is :eligible(_)
+  if before.status is not :departed(_)
       and history.service_start(today, policy.break_weeks) is some(hired) {
     earned_days_stay_earned(
       policy, hired, history, today, before.outcomes, later_history, later, after.outcomes,
     )
     prove before.follows_outcomes(today) and after.follows_outcomes(later)
   }
-}
-
-pub spec fn have_same_past(a: History, b: History, today: Day) -> Bool {
-  a.shifts.filter(shift => shift.day <= today) == b.shifts.filter(shift => shift.day <= today)
-    and a.leaves.filter(leave => leave.first <= today)
-      == b.leaves.filter(leave => leave.first <= today)
 }
 
 proof fn earned_days_stay_earned(

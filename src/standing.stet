@@ -1,7 +1,10 @@
 // Decides a driver's standing on a date. This is the library's entry point.
 import ./average { Average, Hours, counted_days, worked }
 import ./calendar { Day, Span, are_apart, covers, merged }
-import ./history { History }
+import ./history {
+  Event, History, departs_between, have_same_past, have_same_past_events, is_consistent,
+  is_employed_on, is_fresh_start, service_goes_on, staying_on_is_no_break,
+}
 import ./policy { Period, Policy, periods_are_only_added }
 
 part lock
@@ -65,6 +68,16 @@ pub spec fn Standing.follows_outcomes(self, today: Day) -> Bool {
     }
 }
 
+// A driver who has departed is offered nothing. Anyone else's standing follows from their periods.
+pub spec fn Standing.is_right(self, policy: Policy, history: History, today: Day) -> Bool {
+  match history.departed_before(today) {
+    some(last_day) => @status == :departed(last_day) and @offers.is_empty()
+    none => @follows_outcomes(today)
+      and history.service_start(today, policy.break_weeks) is some(start)
+      and is_replay(@outcomes, policy, history, start, today)
+  }
+}
+
 // A driver's standing at the end of `today`, or none if they haven't been hired by then. It fails
 // only if a period falls outside the calendar.
 pub fn Standing.of(policy: Policy, history: History, today: Day) -> Standing? {
@@ -72,17 +85,7 @@ pub fn Standing.of(policy: Policy, history: History, today: Day) -> Standing? {
     (result is none) == (history.service_start(today, policy.break_weeks) is none)
   }
 
-  claim if succeeds and result is some(standing) {
-    match history.departed_before(today) {
-      some(last_day) => standing.status == :departed(last_day) and standing.offers.is_empty()
-      none => standing.follows_outcomes(today)
-    }
-  }
-
-  claim if succeeds and result is some(standing) and standing.status is not :departed(_) {
-    history.service_start(today, policy.break_weeks) is some(start)
-      and is_replay(standing.outcomes, policy, history, start, today)
-  }
+  claim if succeeds and result is some(standing) { standing.is_right(policy, history, today) }
 
   hired = try history.service_start(today, policy.break_weeks)
   if history.departed_before(today) is some(last_day) {
