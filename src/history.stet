@@ -172,10 +172,20 @@ pub fn History.departed_before(self, today: Day) -> Day? {
 // The average over a span, as it's known at the end of `today`. Later shifts don't count yet, and
 // nor does leave that begins later.
 pub fn History.average(self, span: Span, today: Day) -> Average {
+  claim result.hours.units == @worked_by(span, today)
+    and result.days == @days_counted_by(span, today)
   claim if span.last <= today { result.hours.units == worked(span, @shifts) }
   claim if span.last <= today { result.days == counted_days(span, @leaves) }
 
   shifts = @shifts.filter(shift => shift.day <= today)
   leaves = @leaves.filter(leave => leave.first <= today)
   Average.over(span, shifts, leaves)
+}
+
+pub spec fn History.worked_by(self, span: Span, today: Day) -> Int {
+  worked(span, @shifts.filter(shift => shift.day <= today))
+}
+
+pub spec fn History.days_counted_by(self, span: Span, today: Day) -> Int {
+  counted_days(span, @leaves.filter(leave => leave.first <= today))
 }

@@ -7,7 +7,7 @@ import ./history {
 }
 import ./policy { Period, Policy, periods_are_only_added }
 
-part lock
+part lock, needed
 
 // An open period is still being measured, and takes `needed` more hours to qualify.
 pub type Verdict = qualified | fell_short | open(needed: Hours)
@@ -30,7 +30,31 @@ pub spec fn qualifies(policy: Policy, history: History, period: Period, today: D
       >= policy.weekly_hours.units * counted_days(period.measured, history.leaves)
 }
 
-// Whether there's an outcome for each of the driver's periods, and just the right ones qualified.
+// Whether this many more hundredths of an hour would be enough, given the leave that has begun.
+pub spec fn is_enough(
+  more: Int,
+  policy: Policy,
+  history: History,
+  period: Period,
+  today: Day,
+) -> Bool {
+  (history.worked_by(period.measured, today) + more) * 7
+    >= policy.weekly_hours.units * history.days_counted_by(period.measured, today)
+}
+
+pub spec fn Outcome.is_right(self, policy: Policy, history: History, today: Day) -> Bool {
+  @average.hours.units == history.worked_by(@period.measured, today)
+    and @average.days == history.days_counted_by(@period.measured, today)
+    and (@verdict is :qualified) == qualifies(policy, history, @period, today)
+    and (@verdict is :open(_)) == (today < @period.measured.last)
+    and if @verdict is :open(needed) {
+      needed >= 0
+        and is_enough(needed.units, policy, history, @period, today)
+        and (needed == 0 or not is_enough(needed.units - 1, policy, history, @period, today))
+    }
+}
+
+// Whether there's an outcome for each of the driver's periods, and each one is right.
 pub spec fn is_replay(
   outcomes: [Outcome],
   policy: Policy,
@@ -38,9 +62,8 @@ pub spec fn is_replay(
   hired: Day,
   today: Day,
 ) -> Bool {
-  policy.is_schedule(hired, today, periods_of(outcomes)) and every outcome in outcomes {
-    (outcome.verdict is :qualified) == qualifies(policy, history, outcome.period, today)
-  }
+  policy.is_schedule(hired, today, periods_of(outcomes))
+    and every outcome in outcomes { outcome.is_right(policy, history, today) }
 }
 
 pub spec fn periods_of(outcomes: [Outcome]) -> [Period] { outcomes.map(outcome => outcome.period) }
@@ -71,7 +94,11 @@ pub spec fn Standing.follows_outcomes(self, today: Day) -> Bool {
 // A driver who has departed is offered nothing. Anyone else's standing follows from their periods.
 pub spec fn Standing.is_right(self, policy: Policy, history: History, today: Day) -> Bool {
   match history.departed_before(today) {
-    some(last_day) => @status == :departed(last_day) and @offers.is_empty()
+    some(last_day) => @status == :departed(last_day)
+      and @offers.is_empty()
+      and every outcome in @outcomes {
+        outcome.verdict is not :open(_) and outcome.is_right(policy, history, last_day)
+      }
     none => @follows_outcomes(today)
       and history.service_start(today, policy.break_weeks) is some(start)
       and is_replay(@outcomes, policy, history, start, today)
@@ -107,8 +134,7 @@ fn replay(policy: Policy, history: History, hired: Day, today: Day) -> List<Outc
 }
 
 fn judge(policy: Policy, history: History, period: Period, today: Day) -> Outcome {
-  claim result.period == period
-  claim (result.verdict is :qualified) == qualifies(policy, history, period, today)
+  claim result.period == period and result.is_right(policy, history, today)
 
   average = history.average(period.measured, today)
   verdict: Verdict = if not period.is_finished(today) {
