@@ -12,7 +12,12 @@ OutsideCalendar is Shown {
   fn text(self) -> LogLine { "a period would fall outside the years 0 to 9999" }
 }
 
-pub fn Day.from_date(date: time.Date) -> Day { Day(date.day_number()) }
+pub fn Day.from_date(date: time.Date) -> Day {
+  claim time.date_of_epoch_day(Int(result)) == date
+
+  proof time.epoch_day_round_trip(date)
+  Day(date.day_number())
+}
 
 pub fn Day.date(self) -> time.Date { time.Date.from_day_number(Int(self)) }
 
@@ -26,18 +31,86 @@ pub Day is FromText {
   fn read(text: Str) -> Day? { Day.from_date(try time.Date.parse(text)) }
 }
 
+// A date as claims speak of it: a month, counted from January of the year 0, and a day of that
+// month. It may be outside the calendar.
+pub spec data MonthDay { month: Int, day: Int }
+
+pub spec fn Day.month_day(self) -> MonthDay {
+  opaque
+
+  claim 0 <= result.month < 120_000 and 1 <= result.day <= days_in(result.month)
+
+  date = time.date_of_epoch_day(Int(self))
+  MonthDay { month: date.year * 12 + date.month - 1, day: date.day }
+}
+
+pub spec fn days_in(month: Int) -> Int {
+  opaque
+
+  claim 28 <= result <= 31
+
+  time.month_length(month.floor_div(12), month.floor_mod(12) + 1)
+}
+
+// The same day of the month, that many months on, or that month's last day if it's too short.
+pub spec fn Day.months_on(self, months: Int) -> MonthDay {
+  month = @month_day().month + months
+  MonthDay { month, day: min(@month_day().day, days_in(month)) }
+}
+
+pub spec fn MonthDay.is_before(self, other: MonthDay) -> Bool {
+  @month < other.month or @month == other.month and @day < other.day
+}
+
+pub proof fn days_are_in_date_order(a: Day, b: Day) {
+  about a.month_day(), b.month_day()
+
+  claim (a < b) == a.month_day().is_before(b.month_day())
+
+  time.date_round_trip_from_day(Int(a))
+  time.date_round_trip_from_day(Int(b))
+  time.epoch_day_is_monotonic(time.date_of_epoch_day(Int(a)), time.date_of_epoch_day(Int(b)))
+}
+
+// The first of a month is the day after the month before it ends.
+pub proof fn months_follow_on(day: Day, next: Day) {
+  require Int(next) == Int(day) + 1
+
+  claim next.month_day().month
+    == day.month_day().month + if next.month_day().day == 1 { 1 } else { 0 }
+
+  if next.month_day().month > day.month_day().month {
+    spec month = day.month_day().month + 1
+    spec date = time.Date { year: month / 12, month: month % 12 + 1, day: 1 }
+    time.epoch_day_round_trip(date)
+    spec first = Day(time.epoch_day(date))
+    prove first.month_day() == MonthDay { month, day: 1 }
+    days_are_in_date_order(day, first)
+    days_are_in_date_order(first, next)
+  }
+}
+
 // If the month that this reaches is too short, the result is its last day.
 pub fn Day.plus_months(self, months: Int) -> Day {
+  claim succeeds == (0 <= @months_on(months).month < 120_000)
+  claim if succeeds { result.month_day() == @months_on(months) }
+
   Day.from_date(@date().plus_months(months) else fail OutsideCalendar {})
 }
 
 // Counts how often the month changes between this day and `other`, whatever their days of the
 // month.
 pub fn Day.months_until(self, other: Day) -> Int {
+  claim result == other.month_day().month - @month_day().month
+
   @date().year_month().months_until(other.date().year_month())
 }
 
-pub fn Day.start_of_month(self) -> Day { Day.from_date(@date().with_day(1)) }
+pub fn Day.start_of_month(self) -> Day {
+  claim result.month_day() == MonthDay { month: @month_day().month, day: 1 }
+
+  Day.from_date(@date().with_day(1))
+}
 
 // The days from `first` through `last`, including both.
 pub data Span { first: Day, last: Day } where first <= last
@@ -53,6 +126,10 @@ pub fn Span.days(self) -> Int { Int(@last) - Int(@first) + 1 }
 // What's left of this span from `day` on, if anything.
 pub fn Span.rest_from(self, day: Day) -> Span? {
   if @last < day { none } else { Span { first: max(@first, day), last: @last } }
+}
+
+pub spec fn Span.ends_just_before(self, date: MonthDay) -> Bool {
+  Day.of(Int(@last) + 1) is some(next) and next.month_day() == date
 }
 
 pub spec fn covers(spans: [Span], day: Day) -> Bool {

@@ -1,7 +1,9 @@
 // The company's thresholds, and the periods that it measures drivers over.
 import json { Json }
 import ./average { WeeklyHours }
-import ./calendar { Day, Span }
+import ./calendar { Day, MonthDay, Span, months_follow_on }
+
+part schedule
 
 // The calendar has 120,000 months in all.
 pub type Months = Int where 1 <= it <= 120_000
@@ -49,13 +51,18 @@ fn is_months_before(earlier: Day, months: Months, later: Day) -> Bool {
 // The `count` months that begin `offset` months after `anchor`. Both ends are counted from the
 // anchor, so a schedule that's anchored on a 31st doesn't drift after February.
 fn months_from(anchor: Day, offset: Int, count: Months) -> Span {
+  claim if succeeds {
+    result.first.month_day() == anchor.months_on(offset)
+      and result.ends_just_before(anchor.months_on(offset + count))
+  }
+
   Span { first: anchor.plus_months(offset), last: anchor.plus_months(offset + count) - 1 }
 }
 
 // Period 0 is the one that the policy gives.
 pub fn Regular.period(self, number: Int) -> Period {
   claim if succeeds {
-    result.locked.first == @lock_start(number) and result.locked.last + 1 == @lock_start(number + 1)
+    @has_period(result) and @offset_of(result) == number * @lock_months
   }
 
   Period {
@@ -69,22 +76,39 @@ fn Regular.lock_start(self, number: Int) -> Day { @lock_from.plus_months(number 
 
 // The number of the first period that someone who's hired on this day is there for all of.
 pub fn Regular.first_number(self, hired: Day) -> Int {
+  claim if succeeds { @is_first_offset(result * @lock_months, hired) }
+
   number = @measure_from.months_until(hired).ceil_div(@lock_months)
   if @measure_from.plus_months(number * @lock_months) < hired { number + 1 } else { number }
 }
 
 fn first_of_month_from(day: Day) -> Day {
+  claim if succeeds { result.month_day() == first_on_or_after(day) }
+
   if day == day.start_of_month() { day } else { day.start_of_month().plus_months(1) }
 }
 
 // If a newcomer's lock would end before their first regular one begins, it's extended to meet it.
 pub fn Policy.newcomer_period(self, hired: Day) -> Period {
+  claim if succeeds {
+    every number: Int {
+      if @regular.is_first_offset(number * @regular.lock_months, hired) {
+        @newcomer.has_period(
+          result,
+          hired,
+          @regular.lock_from.months_on(number * @regular.lock_months),
+        )
+      }
+    }
+  }
+
   start = match @newcomer.measure_from {
     :hire_day => hired
     :first_of_month => first_of_month_from(hired)
   }
 
   measured = months_from(start, 0, @newcomer.measure_months)
+  proof months_follow_on(measured.last, measured.last + 1)
   lock = months_from(
     first_of_month_from(measured.last + 1),
     @newcomer.wait_months,
@@ -111,10 +135,9 @@ pub fn Policy.periods(self, hired: Day, today: Day) -> List<Period> {
   first = @regular.first_number(hired)
   var periods: List<Period> = [@newcomer_period(hired), @regular.period(first)]
   loop {
-    invariant periods.size >= 2 and every i, period in periods { @is_nth(hired, i, period) }
-    invariant every i in 2..periods.size { is_due(periods[i], periods[i - 1], today) }
-    invariant periods[periods.size - 1].locked.last + 1
-      == @regular.lock_start(first + periods.size - 1)
+    invariant @begins_schedule(hired, today, periods) and has_no_gaps(periods)
+    invariant @regular.offset_of(periods[periods.size - 1])
+      == (first + periods.size - 2) * @regular.lock_months
 
     next = @regular.period(first + periods.size - 1)
     if not is_due(next, periods[periods.size - 1], today) { return periods }
@@ -126,43 +149,5 @@ fn is_due(period: Period, previous: Period, today: Day) -> Bool {
   period.measured.first <= today or previous.is_finished(today)
 }
 
-// Whether these are a driver's periods, in order, up to the last one that's due.
-pub spec fn Policy.is_schedule(self, hired: Day, today: Day, periods: [Period]) -> Bool {
-  periods.size >= 2
-    and (every i, period in periods { @is_nth(hired, i, period) })
-    and (every i in 2..periods.size { is_due(periods[i], periods[i - 1], today) })
-    and every next: Period {
-      if @is_nth(hired, periods.size, next) { not is_due(next, periods[periods.size - 1], today) }
-    }
-}
-
-// Whether this is a driver's nth period, where the newcomer period is number 0.
-spec fn Policy.is_nth(self, hired: Day, n: Int, period: Period) -> Bool {
-  if n == 0 { return @newcomer_period(hired) returns own and period == own }
-
-  @regular.first_number(hired) returns first
-    and Int.min_value() <= first + n - 1 <= Int.max_value()
-    and @regular.period(first + n - 1) returns regular
-    and period == regular
-}
-
-spec fn has_no_gaps(periods: [Period]) -> Bool {
-  every i in 1..periods.size { periods[i].locked.first - periods[i - 1].locked.last <= 1 }
-}
-
 // Whether all of the measuring is done by the end of `today`.
 pub fn Period.is_finished(self, today: Day) -> Bool { @measured.last <= today }
-
-pub proof fn periods_are_only_added(
-  policy: Policy,
-  hired: Day,
-  today: Day,
-  before: [Period],
-  later: Day,
-  after: [Period],
-) {
-  require policy.is_schedule(hired, today, before), policy.is_schedule(hired, later, after)
-  require today <= later
-
-  claim before.size <= after.size and every i in 0..before.size { before[i] == after[i] }
-}
