@@ -150,6 +150,7 @@ proof fn periods_come_in_order(regular: Regular, a: Period, b: Period) {
   claim if regular.offset_of(a) == regular.offset_of(b) { a == b }
   claim if regular.offset_of(a) < regular.offset_of(b) {
     regular.offset_of(a) + regular.lock_months <= regular.offset_of(b)
+      and a.locked.first < b.locked.first
   }
 }
 
@@ -198,4 +199,29 @@ proof fn a_period_keeps_its_place(
   prove at < after.size
   periods_come_in_order(policy.regular, before[at], after[at])
   periods_come_in_order(policy.regular, after[at], before[at])
+}
+
+// A period that appears after today can't lock in a day before today's last period does.
+pub proof fn added_periods_lock_later(
+  policy: Policy,
+  hired: Day,
+  today: Day,
+  before: [Period],
+  later: Day,
+  after: [Period],
+) {
+  require policy.is_schedule(hired, today, before), policy.is_schedule(hired, later, after)
+  require today <= later
+
+  claim every i in before.size..after.size {
+    before[before.size - 1].locked.first < after[i].locked.first
+  }
+
+  periods_are_only_added(policy, hired, today, before, later, after)
+  prove every i in before.size..after.size {
+    before[before.size - 1].locked.first < after[i].locked.first
+  } by {
+    offsets_rise(policy, hired, later, after, before.size - 1, i)
+    periods_come_in_order(policy.regular, after[before.size - 1], after[i])
+  }
 }

@@ -5,9 +5,9 @@ import ./history {
   Event, History, departs_between, have_same_past, have_same_past_events, is_consistent,
   is_employed_on, is_fresh_start, service_goes_on, staying_on_is_no_break,
 }
-import ./policy { Period, Policy, periods_are_only_added }
+import ./policy { Period, Policy, added_periods_lock_later, periods_are_only_added }
 
-part lock, needed
+part lock, needed, waiting
 
 // An open period is still being measured, and takes `needed` more hours to qualify.
 pub type Verdict = qualified | fell_short | open(needed: Hours)
@@ -76,8 +76,16 @@ pub spec fn is_earned(outcomes: [Outcome], day: Day) -> Bool {
   }
 }
 
+// Whether some period that qualified, or still could, has this day in its lock.
+pub spec fn can_be_earned(outcomes: [Outcome], day: Day) -> Bool {
+  any outcome in outcomes {
+    outcome.verdict is not :fell_short
+      and outcome.period.locked.first <= day <= outcome.period.locked.last
+  }
+}
+
 // The offers are exactly the earned days, and an eligible driver is told the end of today's run of
-// them.
+// them. Anyone else is told the last day before one that can be earned.
 pub spec fn Standing.follows_outcomes(self, today: Day) -> Bool {
   (every day: Day {
     covers(@offers, day) == (day >= today and is_earned(@outcomes, day))
@@ -86,7 +94,13 @@ pub spec fn Standing.follows_outcomes(self, today: Day) -> Bool {
       :eligible(through) => today <= through and every day: Day {
         if today <= day and day - through <= 1 { is_earned(@outcomes, day) == (day <= through) }
       }
-      :not_eligible(_) => not is_earned(@outcomes, today)
+      :not_eligible(through) => not is_earned(@outcomes, today)
+        and today <= through
+        and (every day: Day {
+          if today <= day <= through { not can_be_earned(@outcomes, day) }
+        })
+        and Day.of(Int(through) + 1) is some(next)
+        and can_be_earned(@outcomes, next)
       :departed(_) => false
     }
 }
@@ -151,6 +165,11 @@ fn judge(policy: Policy, history: History, period: Period, today: Day) -> Outcom
 // A period that fell short takes nothing away from one that qualified. That's what makes a lock
 // hold, and an overlap favor the driver.
 fn standing_from(take outcomes: List<Outcome>, today: Day) -> Standing {
+  // A lock that's still undecided hasn't begun.
+  proved require every outcome in outcomes {
+    if outcome.verdict is :open(_) { today < outcome.period.locked.first }
+  }
+
   claim result.outcomes == old outcomes and result.follows_outcomes(today)
 
   offers = locked_days(outcomes.filter(outcome => outcome.verdict is :qualified), today)
@@ -166,6 +185,16 @@ fn standing_from(take outcomes: List<Outcome>, today: Day) -> Standing {
 
   possible = locked_days(outcomes.filter(outcome => outcome.verdict is not :fell_short), today)
   soonest = possible.first() else panic("the latest period is still open")
+  prove every day: Day {
+    covers(possible, day) == (day >= today and can_be_earned(outcomes, day))
+  }
+
+  prove covers(possible, soonest.first)
+  prove every day: Day {
+    if day < soonest.first { not covers(possible, day) }
+  }
+
+  prove not can_be_earned(outcomes, today)
   Standing { status: :not_eligible(soonest.first - 1), offers, outcomes }
 }
 
