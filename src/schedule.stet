@@ -118,6 +118,25 @@ proof fn none_is_skipped(
   }
 }
 
+// From a driver's first lock until today, every day is in the lock of a period that has finished.
+pub proof fn no_day_is_left_undecided(
+  policy: Policy,
+  hired: Day,
+  today: Day,
+  periods: [Period],
+  day: Day,
+) {
+  require policy.is_schedule(hired, today, periods), day <= today
+  require any period in periods { period.locked.first <= day }
+
+  claim any period in periods { period.locked.has(day) and period.measured.last <= today }
+
+  if periods.find_last_where(period => period.locked.first <= day) is some(at) {
+    prove at + 1 < periods.size and day < periods[at + 1].locked.first
+    prove periods[at].locked.has(day) by { cases at == 0 }
+  }
+}
+
 // So a driver who starts over is judged on nothing from their earlier service.
 pub proof fn nothing_before_the_hire_is_measured(
   policy: Policy,

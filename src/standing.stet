@@ -7,7 +7,7 @@ import ./history {
 }
 import ./policy { Period, Policy, added_periods_lock_later, periods_are_only_added }
 
-part lock, needed, waiting
+part lock, needed, waiting, leave
 
 // An open period is still being measured, and takes `needed` more hours to qualify.
 pub type Verdict = qualified | fell_short | open(needed: Hours)

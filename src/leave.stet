@@ -1,0 +1,62 @@
+// The proof that protected leave never costs a driver coverage.
+part of standing
+
+// With more of the same time counted as protected leave, a driver is offered at least the same
+// days.
+pub proof fn leave_never_costs_coverage(
+  policy: Policy,
+  today: Day,
+  history: History,
+  standing: Standing,
+  with_leave: History,
+  standing_with_leave: Standing,
+) {
+  require standing.is_right(policy, history, today),
+    standing_with_leave.is_right(policy, with_leave, today)
+  require with_leave.spells == history.spells, is_permutation(with_leave.shifts, history.shifts)
+  require every leave in history.leaves { with_leave.leaves.has(leave) }
+
+  claim standing_with_leave.keeps_coverage_of(standing, today)
+
+  prove with_leave.departed_before(today) == history.departed_before(today)
+  prove with_leave.service_start(today, policy.break_weeks)
+    == history.service_start(today, policy.break_weeks)
+
+  if history.departed_before(today) is none
+      and history.service_start(today, policy.break_weeks) is some(hired) {
+    spec before = standing.outcomes
+    spec after = standing_with_leave.outcomes
+    periods_are_only_added(policy, hired, today, periods_of(before), today, periods_of(after))
+    prove every i in 0..before.size {
+      after[i].period == before[i].period
+        and if before[i].verdict is :qualified { after[i].verdict is :qualified }
+    } by {
+      leave_keeps_a_period_qualified(policy, history, with_leave, before[i].period, today)
+    }
+
+    prove every day: Day {
+      if is_earned(before, day) { is_earned(after, day) }
+    }
+
+    prove standing.follows_outcomes(today) and standing_with_leave.follows_outcomes(today)
+  }
+}
+
+proof fn leave_keeps_a_period_qualified(
+  policy: Policy,
+  history: History,
+  with_leave: History,
+  period: Period,
+  today: Day,
+) {
+  require is_permutation(with_leave.shifts, history.shifts)
+  require every leave in history.leaves { with_leave.leaves.has(leave) }
+
+  claim if qualifies(policy, history, period, today) {
+    qualifies(policy, with_leave, period, today)
+  }
+
+  prove worked(period.measured, with_leave.shifts) == worked(period.measured, history.shifts)
+  prove counted_days(period.measured, with_leave.leaves)
+    <= counted_days(period.measured, history.leaves)
+}
