@@ -44,6 +44,9 @@ pub data Period { kind: Kind, measured: Span, locked: Span } where measured.last
 // This compares days of the month, since a short month could hide an overlap that other periods of
 // the same schedule would have.
 fn is_months_before(earlier: Day, months: Months, later: Day) -> Bool {
+  claim result == not later.month_day()
+    .is_before(MonthDay { month: earlier.month_day().month + months, day: earlier.month_day().day })
+
   apart = earlier.months_until(later)
   apart > months or apart == months and earlier.date().day <= later.date().day
 }
@@ -61,6 +64,9 @@ fn months_from(anchor: Day, offset: Int, count: Months) -> Span {
 
 // Period 0 is the one that the policy gives.
 pub fn Regular.period(self, number: Int) -> Period {
+  claim succeeds
+    == (@measure_from.months_on(number * @lock_months).month >= 0
+      and @lock_from.months_on((number + 1) * @lock_months).month < 120_000)
   claim if succeeds {
     @has_period(result) and @offset_of(result) == number * @lock_months
   }
@@ -125,6 +131,8 @@ pub fn Policy.newcomer_period(self, hired: Day) -> Period {
 // A driver's newcomer period, and then each of their regular ones that has begun by `today`. If
 // none of those is still being measured, the next one is included too.
 pub fn Policy.periods(self, hired: Day, today: Day) -> List<Period> {
+  claim never panics
+  claim if hired <= today and @has_room_after(today) { succeeds }
   claim if succeeds { @is_schedule(hired, today, result) }
 
   // No day falls between two locks, and the last lock is still to come.
@@ -138,7 +146,13 @@ pub fn Policy.periods(self, hired: Day, today: Day) -> List<Period> {
     invariant @begins_schedule(hired, today, periods) and has_no_gaps(periods)
     invariant @regular.offset_of(periods[periods.size - 1])
       == (first + periods.size - 2) * @regular.lock_months
+    invariant if hired <= today {
+      periods[periods.size - 1].measured.first.month_day().month
+        <= today.month_day().month + @regular.lock_months
+    }
 
+    prove @regular.measure_from.months_on((first + periods.size - 1) * @regular.lock_months).month
+      == periods[periods.size - 1].measured.first.month_day().month + @regular.lock_months
     next = @regular.period(first + periods.size - 1)
     if not is_due(next, periods[periods.size - 1], today) { return periods }
     periods.push(next)

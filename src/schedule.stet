@@ -68,6 +68,15 @@ spec fn first_on_or_after(day: Day) -> MonthDay {
   if date.day == 1 { date } else { MonthDay { month: date.month + 1, day: 1 } }
 }
 
+// Whether the calendar goes on long enough after `today` for a newcomer's period, and for the next
+// few regular ones.
+pub spec fn Policy.has_room_after(self, today: Day) -> Bool {
+  months_left = 120_000 - today.month_day().month
+  lead = @regular.lock_from.month_day().month - @regular.measure_from.month_day().month
+  @newcomer.measure_months + @newcomer.wait_months + @newcomer.lock_months + 2 < months_left
+    and lead + 3 * @regular.lock_months < months_left
+}
+
 spec fn has_no_gaps(periods: [Period]) -> Bool {
   every i in 1..periods.size { periods[i].locked.first - periods[i - 1].locked.last <= 1 }
 }

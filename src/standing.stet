@@ -122,6 +122,8 @@ pub spec fn Standing.is_right(self, policy: Policy, history: History, today: Day
 // A driver's standing at the end of `today`, or none if they haven't been hired by then. It fails
 // only if a period falls outside the calendar.
 pub fn Standing.of(policy: Policy, history: History, today: Day) -> Standing? {
+  claim never panics
+  claim if policy.has_room_after(today) { succeeds }
   claim if succeeds {
     (result is none) == (history.service_start(today, policy.break_weeks) is none)
   }
@@ -139,6 +141,7 @@ pub fn Standing.of(policy: Policy, history: History, today: Day) -> Standing? {
 }
 
 fn replay(policy: Policy, history: History, hired: Day, today: Day) -> List<Outcome> {
+  claim if hired <= today and policy.has_room_after(today) { succeeds }
   claim if succeeds { is_replay(result, policy, history, hired, today) }
 
   periods = policy.periods(hired, today)
@@ -165,7 +168,8 @@ fn judge(policy: Policy, history: History, period: Period, today: Day) -> Outcom
 // A period that fell short takes nothing away from one that qualified. That's what makes a lock
 // hold, and an overlap favor the driver.
 fn standing_from(take outcomes: List<Outcome>, today: Day) -> Standing {
-  // A lock that's still undecided hasn't begun.
+  // There's always a lock that's still undecided, and no such lock has begun.
+  proved require any outcome in outcomes { outcome.verdict is :open(_) }
   proved require every outcome in outcomes {
     if outcome.verdict is :open(_) { today < outcome.period.locked.first }
   }
@@ -184,6 +188,10 @@ fn standing_from(take outcomes: List<Outcome>, today: Day) -> Standing {
   }
 
   possible = locked_days(outcomes.filter(outcome => outcome.verdict is not :fell_short), today)
+  prove every outcome in outcomes {
+    if outcome.verdict is :open(_) { covers(possible, outcome.period.locked.first) }
+  }
+
   soonest = possible.first() else panic("the latest period is still open")
   prove every day: Day {
     covers(possible, day) == (day >= today and can_be_earned(outcomes, day))
