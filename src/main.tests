@@ -78,6 +78,15 @@ test "a wrong policy is refused" with scenarios {
     expect run_command(demo)
       == failure(1, `policy.json: "regular": the lock must begin after the measuring ends`)
 
+    write_file(
+      "policy.json",
+      demo_policy.replace(`"break_weeks": 13`, `"break_weeks": 13, "brake_weeks": 26`),
+    )
+    expect run_command(demo) == failure(
+      1,
+      `policy.json: "brake_weeks": line 3: brake_weeks isn't allowed here. Did you mean break_weeks?`,
+    )
+
     write_file("policy.json", demo_policy.replace(": 30,", ": 169,"))
     expect run_command(demo) == failure(1, `policy.json: "weekly_hours": must be 0 to 168`)
   })
@@ -88,6 +97,12 @@ test "a wrong history is refused" with scenarios {
     write_file("history.csv", concat([demo_history, "fay,shift,2027-01-04,8,\n"]))
     expect run_command(demo)
       == failure(1, "history.csv: driver fay: a shift while not employed, on 2027-01-04")
+
+    write_file("history.csv", "ana,hire,2027-01-04,,\n")
+    expect run_command(demo) == failure(
+      1,
+      "history.csv: the first line must name the columns: driver,event,date,hours,through",
+    )
   })
 }
 

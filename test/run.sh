@@ -32,3 +32,11 @@ expect_rows() {
 
 expect_rows 500 '^d[0-9]*[02468] +eligible through 2027-12-31 +2027-01-08 to 2027-12-31 +1264.37 '
 expect_rows 500 '^d[0-9]*[13579] +not eligible through 2027-12-31 +- +1264.83 '
+
+# A roster that was cut short mustn't pass for a whole one.
+if [ -c /dev/full ]; then
+  status=0
+  "$PROGRAM" policy.json history.csv --on 2027-01-08 > /dev/full 2> err || status=$?
+  [ "$status" = 3 ] || { echo "expected to exit with 3 on a full disk, but got $status"; exit 1; }
+  grep -q '^benefits: the output is incomplete: ' err
+fi
