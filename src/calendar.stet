@@ -15,7 +15,6 @@ OutsideCalendar is Shown {
 pub fn Day.from_date(date: time.Date) -> Day {
   claim time.date_of_epoch_day(Int(result)) == date
 
-  proof time.epoch_day_round_trip(date)
   Day(date.day_number())
 }
 
@@ -66,10 +65,6 @@ pub proof fn days_are_in_date_order(a: Day, b: Day) {
   about a.month_day(), b.month_day()
 
   claim (a < b) == a.month_day().is_before(b.month_day())
-
-  time.date_round_trip_from_day(Int(a))
-  time.date_round_trip_from_day(Int(b))
-  time.epoch_day_is_monotonic(time.date_of_epoch_day(Int(a)), time.date_of_epoch_day(Int(b)))
 }
 
 // The first of a month is the day after the month before it ends.
@@ -78,16 +73,6 @@ pub proof fn months_follow_on(day: Day, next: Day) {
 
   claim next.month_day().month
     == day.month_day().month + if next.month_day().day == 1 { 1 } else { 0 }
-
-  if next.month_day().month > day.month_day().month {
-    spec month = day.month_day().month + 1
-    spec date = time.Date { year: month / 12, month: month % 12 + 1, day: 1 }
-    time.epoch_day_round_trip(date)
-    spec first = Day(time.epoch_day(date))
-    prove first.month_day() == MonthDay { month, day: 1 }
-    days_are_in_date_order(day, first)
-    days_are_in_date_order(first, next)
-  }
 }
 
 // If the month that this reaches is too short, the result is its last day.

@@ -43,6 +43,7 @@ spec fn History.fits(self, event: Event) -> Bool {
   }
 }
 
+// The order that `History.of` has to replay events in.
 spec fn is_no_later(a: Event, b: Event) -> Bool {
   a.day() < b.day()
     or a.day() == b.day()
@@ -58,10 +59,7 @@ proof fn order_makes_no_difference(a: [Event], b: [Event]) {
     a.count_of(event) == b.count_of(event) and a.has(event) == b.has(event)
   }
 
-  prove has_no_repeats(a) == has_no_repeats(b)
   prove departs_before_each_rehire(a) == departs_before_each_rehire(b)
-  prove leave_ends_by_each_departure(a) == leave_ends_by_each_departure(b)
-  prove every day: Day { is_employed_on(a, day) == is_employed_on(b, day) }
 }
 
 proof fn what_fits_is_consistent(history: History, done: [Event], next: Event) {
@@ -73,35 +71,16 @@ proof fn what_fits_is_consistent(history: History, done: [Event], next: Event) {
   spec all = done + [next]
   prove every event: Event { all.has(event) == (done.has(event) or event == next) }
   if history.spells.last() is some(latest) {
-    prove done.has(:hire(latest.hired))
-    prove every day: Day {
-      if done.has(:hire(day)) { day <= latest.hired }
-    }
-
     match latest.departed {
       none => {
-        prove every day: Day {
-          if done.has(:departure(day)) { day < latest.hired }
-        }
-
         prove every leave: Span {
           history.leaves.has(leave) == done.has(:protected_leave(leave))
         }
 
         after_a_hire(done, latest.hired, next, all)
       }
-      some(last) => {
-        prove done.has(:departure(last))
-        after_a_departure(done, last, next, all)
-      }
+      some(last) => after_a_departure(done, last, next, all)
     }
-  } else {
-    prove every day: Day { not done.has(:hire(day)) }
-    prove done.is_empty() by {
-      prove if done.size > 0 { is_employed_on(done, done[0].day()) }
-    }
-
-    prove is_employed_on(all, next.day()) == (next is :hire(_))
   }
 }
 
@@ -113,6 +92,7 @@ spec fn is_one_more(all: [Event], done: [Event], next: Event) -> Bool {
     and every event in done { is_no_later(event, next) }
 }
 
+// While the driver is employed, anything fits but a hire, or a departure that cuts a leave short.
 proof fn after_a_hire(done: [Event], hired: Day, next: Event, all: [Event]) {
   require is_consistent(done), is_one_more(all, done, next), done.has(:hire(hired))
   require every day: Day {
@@ -127,27 +107,18 @@ proof fn after_a_hire(done: [Event], hired: Day, next: Event, all: [Event]) {
     else => true
   }
 
-  prove hired <= next.day()
   prove not departs_between(all, hired, next.day())
 
-  if next is :hire(day) {
-    prove not (has_no_repeats(all) and departs_before_each_rehire(all)) by { cases day == hired }
-  } else {
+  if next is not :hire(_) {
     prove has_no_repeats(all)
     prove departs_before_each_rehire(all)
-    prove is_employed_on(all, next.day())
     prove every event in done { is_employed_on(all, event.day()) }
     prove every event in all { is_employed_on(all, event.day()) }
-    if next is :departure(day) {
-      prove leave_ends_by_each_departure(all) == every leave: Span {
-        if done.has(:protected_leave(leave)) { leave.last <= day }
-      }
-    } else {
-      prove leave_ends_by_each_departure(all)
-    }
+    if next is not :departure(_) { prove leave_ends_by_each_departure(all) }
   }
 }
 
+// While they're away, only a hire fits.
 proof fn after_a_departure(done: [Event], last: Day, next: Event, all: [Event]) {
   require is_consistent(done), is_one_more(all, done, next), done.has(:departure(last))
   require every day: Day {
@@ -158,19 +129,11 @@ proof fn after_a_departure(done: [Event], last: Day, next: Event, all: [Event]) 
 
   prove all.has(:departure(last)) and all.has(next)
 
-  if next is :hire(day) {
-    prove last < day
+  if next is :hire(_) {
     prove has_no_repeats(all)
     prove departs_before_each_rehire(all)
-    prove is_employed_on(all, day)
     prove every event in done { is_employed_on(all, event.day()) }
-    prove every event in all { is_employed_on(all, event.day()) }
     prove leave_ends_by_each_departure(all)
-  } else if last < next.day() {
-    prove not is_employed_on(all, next.day())
-  } else {
-    prove next == :departure(last)
-    prove not has_no_repeats(all)
   }
 }
 
@@ -181,11 +144,4 @@ proof fn later_events_mend_nothing(sorted: [Event], count: Int) {
   }
 
   claim if is_consistent(sorted) { is_consistent(sorted[..count]) }
-
-  if is_consistent(sorted) {
-    prove has_no_repeats(sorted[..count])
-    prove departs_before_each_rehire(sorted[..count])
-    prove leave_ends_by_each_departure(sorted[..count])
-    prove every event in sorted[..count] { is_employed_on(sorted[..count], event.day()) }
-  }
 }

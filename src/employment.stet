@@ -42,21 +42,7 @@ pub proof fn service_runs_from_the_latest_fresh_start(
   prove every i in 0..history.spells.size {
     history.spells[i].starts_over(break_weeks)
       == is_fresh_start(events, history.spells[i].hired, break_weeks)
-  } by {
-    a_spell_starts_over_at_a_fresh_start(history, events, i, break_weeks)
   }
-}
-
-proof fn a_spell_starts_over_at_a_fresh_start(
-  history: History,
-  events: [Event],
-  at: Int,
-  break_weeks: Weeks,
-) {
-  require history.is_record_of(events), 0 <= at < history.spells.size
-
-  claim history.spells[at].starts_over(break_weeks)
-    == is_fresh_start(events, history.spells[at].hired, break_weeks)
 }
 
 pub proof fn only_a_departure_ends_employment(history: History, events: [Event], today: Day) {
@@ -162,10 +148,5 @@ pub proof fn staying_on_is_no_break(events: [Event], today: Day, later: Day, bre
   claim is_employed_on(events, later)
   claim every day: Day {
     if today < day <= later { not is_fresh_start(events, day, break_weeks) }
-  }
-
-  prove departs_before_each_rehire(events)
-  prove every day: Day {
-    if today < day <= later { not events.has(:hire(day)) }
   }
 }

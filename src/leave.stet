@@ -18,10 +18,6 @@ pub proof fn leave_never_costs_coverage(
 
   claim standing_with_leave.keeps_coverage_of(standing, today)
 
-  prove with_leave.departed_before(today) == history.departed_before(today)
-  prove with_leave.service_start(today, policy.break_weeks)
-    == history.service_start(today, policy.break_weeks)
-
   if history.departed_before(today) is none
       and history.service_start(today, policy.break_weeks) is some(hired) {
     spec before = standing.outcomes
@@ -56,7 +52,6 @@ proof fn leave_keeps_a_period_qualified(
     qualifies(policy, with_leave, period, today)
   }
 
-  prove worked(period.measured, with_leave.shifts) == worked(period.measured, history.shifts)
   prove counted_days(period.measured, with_leave.leaves)
     <= counted_days(period.measured, history.leaves)
 }

@@ -43,8 +43,6 @@ pub proof fn the_hours_needed_are_right(
     before.events, before.history, before.today, after.events, after.history, after.today,
     policy.break_weeks,
   )
-  prove before.standing.outcomes[at].verdict is :open(_)
-  prove before.history.departed_before(before.today) is none
   if before.history.service_start(before.today, policy.break_weeks) is some(hired) {
     periods_are_only_added(
       policy,
@@ -54,7 +52,6 @@ pub proof fn the_hours_needed_are_right(
       after.today,
       periods_of(after.standing.outcomes),
     )
-    prove at < after.standing.outcomes.size and after.standing.outcomes[at].period == period
     prove before.standing.outcomes[at].is_right(policy, before.history, before.today)
     prove after.standing.outcomes[at].is_right(policy, after.history, after.today)
     enough_then_is_enough_now(policy, before.history, before.today, after, period, needed.units)

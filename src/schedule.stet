@@ -142,7 +142,7 @@ pub proof fn no_day_is_left_undecided(
 
   if periods.find_last_where(period => period.locked.first <= day) is some(at) {
     prove at + 1 < periods.size and day < periods[at + 1].locked.first
-    prove periods[at].locked.has(day) by { cases at == 0 }
+    prove periods[at].locked.has(day)
   }
 }
 

@@ -179,9 +179,7 @@ fn standing_from(take outcomes: List<Outcome>, today: Day) -> Standing {
   offers = locked_days(outcomes.filter(outcome => outcome.verdict is :qualified), today)
 
   // The offers are in order and none begins before today, so only the first can include it.
-  prove covers(offers, today) == (offers.size > 0 and offers[0].has(today)) by {
-    prove if offers.size > 0 { covers(offers, offers[0].first) }
-  }
+  prove covers(offers, today) == (offers.size > 0 and offers[0].has(today))
 
   if offers.first() is some(offer) and offer.has(today) {
     return Standing { status: :eligible(offer.last), offers, outcomes }
@@ -193,16 +191,7 @@ fn standing_from(take outcomes: List<Outcome>, today: Day) -> Standing {
   }
 
   soonest = possible.first() else panic("the latest period is still open")
-  prove every day: Day {
-    covers(possible, day) == (day >= today and can_be_earned(outcomes, day))
-  }
-
   prove covers(possible, soonest.first)
-  prove every day: Day {
-    if day < soonest.first { not covers(possible, day) }
-  }
-
-  prove not can_be_earned(outcomes, today)
   Standing { status: :not_eligible(soonest.first - 1), offers, outcomes }
 }
 
