@@ -77,6 +77,7 @@ Inconsistent is Shown {
 
 // Events may be in any order. It fails if they contradict each other.
 pub fn History.of(take events: List<Event>) -> History {
+  claim never panics
   claim succeeds == is_consistent(old events)
   claim if succeeds { result.is_record_of(old events) }
 

@@ -4,11 +4,18 @@ part of standing
 // What a driver was told on one day, and what that was worked out from.
 pub spec data Report { events: List<Event>, history: History, today: Day, standing: Standing }
 
-// This is what `History.of` and then `Standing.of` claim of their answers.
 pub spec fn Report.is_right(self, policy: Policy) -> Bool {
   is_consistent(@events)
     and @history.is_record_of(@events)
     and @standing.is_right(policy, @history, @today)
+}
+
+// So what's proved of reports holds for every answer that the library gives.
+pub proof fn every_report_is_right(policy: Policy, events: List<Event>, today: Day) {
+  claim if History.of(events) returns history
+      and Standing.of(policy, history, today) returns some(standing) {
+    Report { events, history, today, standing }.is_right(policy)
+  }
 }
 
 // Whether this report is on the same day as the other or later, with no past event corrected.

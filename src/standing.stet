@@ -90,6 +90,7 @@ pub spec fn Standing.follows_outcomes(self, today: Day) -> Bool {
   (every day: Day {
     covers(@offers, day) == (day >= today and is_earned(@outcomes, day))
   })
+    and are_apart(@offers)
     and match @status {
       :eligible(through) => today <= through and every day: Day {
         if today <= day and day - through <= 1 { is_earned(@outcomes, day) == (day <= through) }
