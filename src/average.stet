@@ -63,6 +63,11 @@ pub fn Average.shortfall(self, threshold: WeeklyHours) -> Hours {
 // Hours a week, for showing only, or none if the period was all leave. It's rounded down, so an
 // average that falls short never looks as if it had met the threshold.
 pub fn Average.weekly(self) -> Hours? {
+  claim (result is none) == (@days == 0)
+  claim if result is some(shown) {
+    shown.units * @days <= @hours.units * 7 < (shown.units + 1) * @days
+  }
+
   if @days == 0 { none } else { (@hours * 7).div(@days, :down) }
 }
 

@@ -67,6 +67,8 @@ test "one driver's periods" with scenarios {
 test "a driver who's unknown, or not hired yet, is refused" with scenarios {
   with_tool(() => {
     expect run_command("{demo} --driver zoe") == failure(1, "no driver is named zoe")
+    name = each("an", "Ana")
+    expect run_command("{demo} --driver {name}") == failure(1, "no driver is named {name}")
     expect run_command("policy.json history.csv --on 2026-10-11 --driver ben")
       == failure(1, "ben hadn't been hired by 2026-10-11")
   })

@@ -22,3 +22,16 @@ test "a period that already has its hours is printed as needing none" {
   expect roster(yearly(), [driver_with_a_gap()], on("2026-10-01"))
     .contains("  0.00 in 2025-10-15 to 2026-10-14\n")
 }
+
+test "an explanation prints every period" {
+  expected = """
+    Period    Measured                    Hours  Leave days  Weekly  Result         Locks in
+    newcomer  2024-10-10 to 2025-10-09  1650.00           0   31.64  qualified      2025-12-01 to 2026-11-30
+    regular   2024-10-15 to 2025-10-14  1551.25           0   29.75  fell short     2026-01-01 to 2026-12-31
+    regular   2025-10-15 to 2026-10-14  1825.00           0   35.00  qualified      2027-01-01 to 2027-12-31
+    regular   2026-10-15 to 2027-10-14     0.00           0       -  needs 1564.29  2028-01-01 to 2028-12-31
+    """
+  today = on("2026-11-01")
+  row = roster(yearly(), [driver_with_a_gap()], today)
+  expect explanation(yearly(), driver_with_a_gap(), today) == "{row}\n{expected}\n"
+}
