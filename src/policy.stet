@@ -143,6 +143,7 @@ pub fn Policy.periods(self, hired: Day, today: Day) -> List<Period> {
   first = @regular.first_number(hired)
   var periods: List<Period> = [@newcomer_period(hired), @regular.period(first)]
   loop {
+    decreases 120_000 - periods[periods.size - 1].measured.first.month_day().month
     invariant @begins_schedule(hired, today, periods) and has_no_gaps(periods)
     invariant @regular.offset_of(periods[periods.size - 1])
       == (first + periods.size - 2) * @regular.lock_months

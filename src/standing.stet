@@ -124,6 +124,7 @@ pub spec fn Standing.is_right(self, policy: Policy, history: History, today: Day
 // only if a period falls outside the calendar.
 pub fn Standing.of(policy: Policy, history: History, today: Day) -> Standing? {
   claim never panics
+  claim terminates
   claim if policy.has_room_after(today) { succeeds }
   claim if succeeds {
     (result is none) == (history.service_start(today, policy.break_weeks) is none)
