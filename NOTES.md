@@ -25,6 +25,7 @@ SPEC.md is a short brief. Where it's silent, the program follows the look-back m
 - A newcomer's lock that would end before their first regular lock begins is extended to meet it, whichever way it came out.
 - A period earns coverage only once it has finished. Until then, one that already has its hours needs 0.00.
 - "Eligible through" runs on through every adjoining lock that has been earned. "Not eligible through" ends the day before the earliest lock that has been earned, or still could be.
+- A period that's still being measured could always be earned, even if it needs more hours than its remaining days hold.
 - Leave lowers the hours needed from the day that it begins, by its whole recorded length.
 - Hours needed are rounded up to a hundredth, and a shown average is rounded down. Neither is used to decide.
 - Only a departure begins a break, and weeks with no shifts never do. The days of a short break count in the average, with no hours.

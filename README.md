@@ -59,23 +59,47 @@ ana,departure,2026-12-18,,
     covered through 2027-04-30
     needs 132.86 hours in 2027-05-01 to 2027-05-31
 
-| In src/ | |
-|-|-|
-| standing, lock | Decides a standing, and proves that it holds |
-| policy | Thresholds, and the periods that a driver is measured over |
-| history | One driver's events, checked against each other |
-| average, calendar | Exact averages, and days |
-| fleet | Reads the CSV |
-| report, main | The command |
+| In src/ | | Its proofs |
+|-|-|-|
+| standing | Decides a standing | lock, needed, waiting, leave |
+| policy | Thresholds, and the periods that a driver is measured over | schedule |
+| history | One driver's events, checked against each other | employment, consistency |
+| average, calendar | Exact averages, and days | |
+| fleet | Reads the CSV | |
+| report, main | The command | |
 
 ## What's proved
 
-For every policy and history for which the library gives an answer:
+The proofs run from the events that `History.of` is given to the standing that `Standing.of` returns, for every policy and date. The numbers are those of the rules in [NOTES.md](NOTES.md).
 
-- A driver who's eligible through a date is still eligible on every day up to it, whatever shifts and leave come later, unless they've departed or started over after a long break. Changing the policy or correcting past events can change the answer.
-- A period qualifies exactly when it has finished, and its hours × 7 reach the threshold × its days outside protected leave. Nothing is rounded, overlapping leave counts once, and more leave never makes a period fall short.
-- A driver who hasn't departed is offered exactly the days, from the report's date on, that are in the lock of some period that qualified. So an overlap favors the driver. One who has departed is offered nothing.
-- The shortfall of an average is just enough: that many more hours meet the threshold, and any fewer don't.
-- No day falls between one of a driver's locks and the next.
+**The history**
+- It holds exactly the events that were given, in whatever order, and identical shifts all count.
+- It's refused exactly when its events contradict each other: a hire while employed, or a shift, leave or departure while not employed.
+- A driver has departed only if they have a departure and no hire since. They start over exactly when they're rehired after at least `break_weeks` away. Shifts and leave play no part in either.
 
-These are only tested, by examples and against a day-by-day model on random careers: the dates of each period, building a history from events, deciding who has departed or starts over, the date in "not eligible through", and the hours and leave so far that "Hours needed" is worked out from. Reading the files and printing the tables are tested by examples. That a lock begins after its measuring ends is checked at run time.
+**The periods**
+- Every period's measured and locked dates are the ones that the policy describes, including short months and a newcomer's extended lock.
+- A regular period that has begun applies exactly when the driver was hired by its first day, counting from their latest fresh start. Nothing before that hire is measured.
+- From a driver's first lock until the report's date, every day is in the lock of a period that has finished (7).
+
+**A standing**
+- A period qualifies exactly when it has finished, and its hours × 7 reach the threshold × its days outside protected leave. Nothing is rounded, and overlapping leave counts once (3, 4). With the same shifts, more leave never takes away an offered day (3).
+- A driver who hasn't departed is offered exactly the days, from the report's date on, that are in the lock of some period that qualified. So an overlap favors the driver (2). One who has departed is offered nothing (5).
+- "Eligible through" is the end of the current run of earned days. "Not eligible through" is the day before the first lock that has been earned or is still being measured.
+- "Hours needed" is the least that would qualify, given the shifts so far and the leave that has begun (6). A shown average is rounded down.
+- The two calls never panic, and `Standing.of` always ends. It fails only if the policy's next few periods would run past the year 9999.
+
+**From one report to a later one,** whatever events come after the first, as long as the driver is employed on the later date and hasn't started over:
+- Every day that was offered and hasn't passed is still offered, and an "eligible through" date that hasn't passed is never brought forward (1). A driver who has no departure always meets the conditions, however little they work.
+- A driver who was "not eligible through" a date isn't eligible on any day up to it.
+- A driver who works the hours needed in what's left of the period qualifies, and is offered what's left of its lock. One who works any less falls short, unless new leave has begun in that period (6).
+
+Those three suppose that the policy and the past events are the same in both reports. Nothing is saved between runs, so changing either can change what a driver was told.
+
+## What's only tested
+
+- Reading the CSV and printing the roster are tested by examples, and against a day-by-day model on random fleets, from shuffled rows to printed cells.
+- The same model checks whole standings on random policies and careers. That's the only check, beside examples, that a departed driver's list of periods is complete.
+- Reading the policy, the table that `--driver` prints, exit codes, and which day and reason a refusal names are tested by examples. A script runs the built command on 1,000 drivers and 720,000 shifts.
+
+The ranges of a policy's numbers and a shift's hours, and that a regular lock begins after its measuring ends, are checked at run time, as each is read or built.
