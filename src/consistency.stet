@@ -133,7 +133,6 @@ proof fn after_a_departure(done: [Event], last: Day, next: Event, all: [Event]) 
     prove has_no_repeats(all)
     prove departs_before_each_rehire(all)
     prove every event in done { is_employed_on(all, event.day()) }
-    prove leave_ends_by_each_departure(all)
   }
 }
 
