@@ -87,7 +87,7 @@ The proofs run from the events that `History.of` is given to the standing that `
 - A driver who hasn't departed is offered exactly the days, from the report's date on, that are in the lock of some period that qualified. So an overlap favors the driver (2). One who has departed is offered nothing (5).
 - "Eligible through" is the end of the current run of earned days. "Not eligible through" is the day before the first lock that has been earned or is still being measured.
 - "Hours needed" is the least that would qualify, given the shifts so far and the leave that has begun (6). A shown average is rounded down.
-- The two calls never panic, and `Standing.of` always ends. It fails only if the policy's next few periods would run past the year 9999.
+- The two calls never panic, and `Standing.of` always ends. It can fail only on a date that's within a few of the policy's periods of the end of the year 9999.
 
 **From one report to a later one,** whatever events come after the first, as long as the driver is employed on the later date and hasn't started over:
 - Every day that was offered and hasn't passed is still offered, and an "eligible through" date that hasn't passed is never brought forward (1). A driver who has no departure always meets the conditions, however little they work.
