@@ -69,7 +69,7 @@ test "the hours needed are just enough" {
 
 test "a departure suspends a lock, which resumes only after a short break" {
   events = daily("2024-05-10", "2025-07-31", 5) + [departure("2025-07-31")]
-  expect standing_on("2025-07-31", events).status == :eligible(on("2026-06-30"))
+  expect standing_on("2025-07-30", events).status == :eligible(on("2026-06-30"))
 
   away = standing_on(each("2025-08-01", "9999-12-31"), events)
   expect away.status == :departed(on("2025-07-31"))
@@ -80,4 +80,20 @@ test "a departure suspends a lock, which resumes only after a short break" {
     == :eligible(on("2026-06-30"))
   expect standing_on("2025-11-01", events + [hire("2025-10-31")]).status
     == :not_eligible(on("2026-11-30"))
+}
+
+test "on their last day, a driver is offered that day and nothing after it" {
+  events = daily("2024-05-10", "2025-07-31", 5) + [departure("2025-07-31")]
+  leaving = standing_on("2025-07-31", events)
+  expect leaving.offers == [span("2025-07-31", "2025-07-31")]
+  expect leaving.status == :departed(on("2025-07-31"))
+  expect leaving.outcomes.map(outcome => outcome.verdict) == [:qualified]
+}
+
+test "a period that finishes on a driver's last day earns them no offer" {
+  events = daily("2024-05-10", "2025-05-09", 5) + [departure("2025-05-09")]
+  leaving = standing_on("2025-05-09", events)
+  expect leaving.offers == []
+  expect leaving.status == :departed(on("2025-05-09"))
+  expect leaving.outcomes.map(outcome => outcome.verdict) == [:qualified]
 }
