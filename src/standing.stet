@@ -3,11 +3,12 @@ import ./average { Average, Hours, counted_days, worked }
 import ./calendar { Day, Span, are_apart, covers, merged }
 import ./history {
   Event, History, departs_between, have_same_past, have_same_past_events, is_consistent,
-  is_employed_on, is_fresh_start, service_goes_on, staying_on_is_no_break,
+  is_employed_on, is_fresh_start, only_a_departure_ends_employment, service_goes_on,
+  service_runs_from_the_latest_fresh_start, staying_on_is_no_break,
 }
 import ./policy { Period, Policy, added_periods_lock_later, periods_are_only_added }
 
-part lock, needed, waiting, leave
+part lock, needed, waiting, leave, departure
 
 // An open period is still being measured, and takes `needed` more hours to qualify.
 pub type Verdict = qualified | fell_short | open(needed: Hours)
