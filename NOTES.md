@@ -12,7 +12,7 @@ SPEC.md is a short brief. Where it's silent, the program follows the look-back m
 2. **An overlap favors me.** If either my newcomer's period or a regular one earned me coverage for a day, I have it.
 3. **Protected leave never counts against me.** Its days are left out of my average, each just once.
 4. **Nothing is rounded.** An average right at the threshold qualifies, and one that's short by any amount doesn't.
-5. **Coverage is earned.** Nobody is offered a day that no finished period earned, or anything after they've left.
+5. **Coverage is earned.** Nobody is offered a day that no finished period earned, or, once their departure is known, any day after their last.
 6. **The hours that I'm told I need are right.** Working them qualifies me, and working any less doesn't.
 7. **I don't fall between periods.** From my first lock on, every day has a period that decides it.
 

@@ -15,7 +15,7 @@ A library and a small command, in Stet. They replay drivers' shifts, leave, depa
     eli     not eligible through 2027-02-28  2027-03-01 to 2027-05-31  100.00 in 2027-02-01 to 2027-02-28
     fay     departed on 2026-12-18           -                         -
 
-A report is as of the end of the `--on` day, and doesn't count events that begin later. "Hours needed" is what's still to be worked in each period that hasn't finished. Add `--driver ben` to see the periods behind one row.
+A report is as of the end of the `--on` day, and doesn't count events that begin later. So a driver has departed as of their last day, and is offered that day alone, if they earned it. "Hours needed" is what's still to be worked in each period that hasn't finished. Add `--driver ben` to see the periods behind one row.
 
 It exits with 1 if it refuses the policy, the history or the driver's name, 2 for a wrong command line or a file that can't be read, and 3 if output was lost.
 
@@ -61,7 +61,7 @@ ana,departure,2026-12-18,,
 
 | In src/ | | Its proofs |
 |-|-|-|
-| standing | Decides a standing | lock, needed, waiting, leave |
+| standing | Decides a standing | lock, needed, waiting, leave, departure |
 | policy | Thresholds, and the periods that a driver is measured over | schedule |
 | history | One driver's events, checked against each other | employment, consistency |
 | average, calendar | Exact averages, and days | |
@@ -84,22 +84,25 @@ The proofs run from the events that `History.of` is given to the standing that `
 
 **A standing**
 - A period qualifies exactly when it has finished, and its hours × 7 reach the threshold × its days outside protected leave. Nothing is rounded, and overlapping leave counts once (3, 4). With the same shifts, more leave never takes away an offered day (3).
-- A driver who hasn't departed is offered exactly the days, from the report's date on, that are in the lock of some period that qualified. So an overlap favors the driver (2). One who has departed is offered nothing (5).
+- A driver who hasn't departed is offered exactly the days, from the report's date on, that are in the lock of some period that qualified. So an overlap favors the driver (2).
+- A driver who has departed is offered nothing after their last day, even by a report on that day (5). Their periods are exactly those that had finished by then.
 - "Eligible through" is the end of the current run of earned days. "Not eligible through" is the day before the first lock that has been earned or is still being measured.
 - "Hours needed" is the least that would qualify, given the shifts so far and the leave that has begun (6). A shown average is rounded down.
 - The two calls never panic, and `Standing.of` always ends. It can fail only on a date that's within a few of the policy's periods of the end of the year 9999.
 
-**From one report to a later one,** whatever events come after the first, as long as the driver is employed on the later date and hasn't started over:
+**From one report to a later one,** whatever events come after the first, as long as the driver is still employed at the end of the later date and hasn't started over:
 - Every day that was offered and hasn't passed is still offered, and an "eligible through" date that hasn't passed is never brought forward (1). A driver who has no departure always meets the conditions, however little they work.
 - A driver who was "not eligible through" a date isn't eligible on any day up to it.
 - A driver who works the hours needed in what's left of the period qualifies, and is offered what's left of its lock. One who works any less falls short, unless new leave has begun in that period (6).
 
-Those three suppose that the policy and the past events are the same in both reports. Nothing is saved between runs, so changing either can change what a driver was told.
+If the later date is the driver's last day, that day is still offered if it was before.
+
+These all suppose that the policy and the past events are the same in both reports. Nothing is saved between runs, so changing either can change what a driver was told.
 
 ## What's only tested
 
 - Reading the CSV and printing the roster are tested by examples, and against a day-by-day model on random fleets, from shuffled rows to printed cells.
-- The same model checks whole standings on random policies and careers. That's the only check, beside examples, that a departed driver's list of periods is complete.
+- The same model checks whole standings on random policies and careers.
 - Reading the policy, the table that `--driver` prints, exit codes, and which day and reason a refusal names are tested by examples. A script runs the built command on 1,000 drivers and 720,000 shifts.
 
 The ranges of a policy's numbers and a shift's hours, and that a regular lock begins after its measuring ends, are checked at run time, as each is read or built.

@@ -13,6 +13,11 @@ pub spec fn is_employed_on(events: [Event], day: Day) -> Bool {
   }
 }
 
+// Whether the driver is employed on this day, and it isn't their last.
+pub spec fn stays_on_after(events: [Event], day: Day) -> Bool {
+  is_employed_on(events, day) and not events.has(:departure(day))
+}
+
 // Whether the driver is hired on this day, for the first time or after a long break.
 pub spec fn is_fresh_start(events: [Event], day: Day, break_weeks: Weeks) -> Bool {
   events.has(:hire(day)) and every last: Day {
@@ -48,12 +53,12 @@ pub proof fn service_runs_from_the_latest_fresh_start(
 pub proof fn only_a_departure_ends_employment(history: History, events: [Event], today: Day) {
   require history.is_record_of(events)
 
-  claim match history.departed_before(today) {
-    none => is_employed_on(events, today) or every day: Day {
+  claim match history.departed_by(today) {
+    none => stays_on_after(events, today) or every day: Day {
       if events.has(:hire(day)) { today < day }
     }
-    some(last) => not is_employed_on(events, today)
-      and last < today
+    some(last) => is_employed_on(events, today) == (last == today)
+      and last <= today
       and events.has(:departure(last))
       and is_employed_on(events, last)
       and every day: Day {
@@ -63,8 +68,8 @@ pub proof fn only_a_departure_ends_employment(history: History, events: [Event],
 
   if history.spells.last_where(spell => spell.hired <= today) is some(spell) {
     prove events.has(:hire(spell.hired))
-    prove if history.departed_before(today) is none {
-      not departs_between(events, spell.hired, today)
+    prove if history.departed_by(today) is none {
+      not departs_between(events, spell.hired, today) and not events.has(:departure(today))
     }
   }
 }
@@ -106,7 +111,8 @@ pub proof fn service_goes_on(
   }
 
   claim have_same_past(history, later_history, today)
-  claim later_history.departed_before(later) is none
+  claim later_history.departed_by(later)
+    == if later_events.has(:departure(later)) { some(later) } else { none }
   claim later_history.service_start(later, break_weeks) == history.service_start(today, break_weeks)
 
   the_same_past_is_recorded(events, history, later_events, later_history, today)

@@ -164,10 +164,10 @@ fn Spell.starts_over(self, break_weeks: Weeks) -> Bool {
   days / 7 >= break_weeks
 }
 
-// The driver's last day, if they left before `today` and haven't come back by then.
-pub fn History.departed_before(self, today: Day) -> Day? {
+// The driver's last day, if they've left by the end of `today` and haven't come back by then.
+pub fn History.departed_by(self, today: Day) -> Day? {
   departed = try @spells.last_where(spell => spell.hired <= today)?.departed
-  if departed < today { departed } else { none }
+  if departed <= today { departed } else { none }
 }
 
 // The average over a span, as it's known at the end of `today`. Later shifts don't count yet, and

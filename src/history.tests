@@ -8,8 +8,8 @@ fn conflict_in(take events: List<Event>) -> Text {
 test "a driver can be hired, work and leave on one day, in any order" {
   history = History.of([departure("2027-01-04"), shift_on("2027-01-04", 8), hire("2027-01-04")])
   expect history.service_start(on("2027-01-03"), 13) is none
-  expect history.departed_before(on("2027-01-04")) is none
-  expect history.departed_before(on("2027-01-05")) == on("2027-01-04")
+  expect history.departed_by(on("2027-01-03")) is none
+  expect history.departed_by(on(each("2027-01-04", "2027-01-05"))) == on("2027-01-04")
 }
 
 test "events that contradict each other are refused" {
@@ -35,10 +35,10 @@ test "a rehire starts over after 13 weeks away, and not a day sooner" {
   after_91_days = History.of(first_spell + [hire("2027-04-02")])
   expect after_90_days.service_start(on("2027-04-02"), 13) == on("2026-01-05")
   expect after_91_days.service_start(on("2027-04-02"), 13) == on("2027-04-02")
-  expect after_91_days.departed_before(on("2027-04-02")) is none
+  expect after_91_days.departed_by(on("2027-04-02")) is none
 
   expect after_91_days.service_start(on("2027-04-01"), 13) == on("2026-01-05")
-  expect after_91_days.departed_before(on("2027-04-01")) == on("2026-12-31")
+  expect after_91_days.departed_by(on("2027-04-01")) == on("2026-12-31")
 }
 
 test "an average knows all of a leave that has begun, and nothing that comes later" {

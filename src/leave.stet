@@ -18,23 +18,52 @@ pub proof fn leave_never_costs_coverage(
 
   claim standing_with_leave.keeps_coverage_of(standing, today)
 
-  if history.departed_before(today) is none
-      and history.service_start(today, policy.break_weeks) is some(hired) {
-    spec before = standing.outcomes
-    spec after = standing_with_leave.outcomes
-    periods_are_only_added(policy, hired, today, periods_of(before), today, periods_of(after))
-    prove every i in 0..before.size {
-      after[i].period == before[i].period
-        and if before[i].verdict is :qualified { after[i].verdict is :qualified }
-    } by {
-      leave_keeps_a_period_qualified(policy, history, with_leave, before[i].period, today)
+  if history.service_start(today, policy.break_weeks) is some(hired) {
+    if history.departed_by(today) is none {
+      leave_keeps_days_earned(
+        policy, hired, today, history, standing.outcomes, with_leave, standing_with_leave.outcomes,
+      )
+      prove standing.follows_outcomes(today) and standing_with_leave.follows_outcomes(today)
+    } else if history.departed_by(today) == today {
+      prove every before: List<Outcome> {
+        every after: List<Outcome> {
+          if is_replay(before, policy, history, hired, today)
+              and is_replay(after, policy, with_leave, hired, today)
+              and is_earned(finished_of(before), today) {
+            is_earned(finished_of(after), today)
+          }
+        }
+      } by {
+        leave_keeps_days_earned(policy, hired, today, history, before, with_leave, after)
+      }
     }
+  }
+}
 
-    prove every day: Day {
-      if is_earned(before, day) { is_earned(after, day) }
-    }
+proof fn leave_keeps_days_earned(
+  policy: Policy,
+  hired: Day,
+  today: Day,
+  history: History,
+  before: [Outcome],
+  with_leave: History,
+  after: [Outcome],
+) {
+  require is_replay(before, policy, history, hired, today)
+  require is_replay(after, policy, with_leave, hired, today)
+  require is_permutation(with_leave.shifts, history.shifts)
+  require every leave in history.leaves { with_leave.leaves.has(leave) }
 
-    prove standing.follows_outcomes(today) and standing_with_leave.follows_outcomes(today)
+  claim every day: Day {
+    if is_earned(before, day) { is_earned(after, day) }
+  }
+
+  periods_are_only_added(policy, hired, today, periods_of(before), today, periods_of(after))
+  prove every i in 0..before.size {
+    after[i].period == before[i].period
+      and if before[i].verdict is :qualified { after[i].verdict is :qualified }
+  } by {
+    leave_keeps_a_period_qualified(policy, history, with_leave, before[i].period, today)
   }
 }
 

@@ -23,11 +23,15 @@ pub spec fn Report.follows(self, earlier: Report) -> Bool {
   earlier.today <= @today and have_same_past_events(earlier.events, @events, earlier.today)
 }
 
-// Whether the driver is employed, and hasn't started over since that day.
-pub spec fn Report.is_in_service_since(self, since: Day, policy: Policy) -> Bool {
-  is_employed_on(@events, @today) and every day: Day {
-    if since < day <= @today { not is_fresh_start(@events, day, policy.break_weeks) }
+pub spec fn Report.has_started_over_since(self, since: Day, policy: Policy) -> Bool {
+  any day: Day {
+    since < day <= @today and is_fresh_start(@events, day, policy.break_weeks)
   }
+}
+
+// Whether the driver is still employed at the end of today, and hasn't started over since that day.
+pub spec fn Report.is_in_service_since(self, since: Day, policy: Policy) -> Bool {
+  stays_on_after(@events, @today) and not @has_started_over_since(since, policy)
 }
 
 // Whether a driver still has all the coverage that they were told of, from `today` on.
@@ -44,7 +48,8 @@ pub spec fn Standing.keeps_coverage_of(self, earlier: Standing, today: Day) -> B
 pub proof fn no_drop_in_hours_ends_a_lock(policy: Policy, before: Report, after: Report) {
   require before.is_right(policy), after.is_right(policy), after.follows(before)
   require is_employed_on(after.events, before.today),
-    not departs_between(after.events, before.today, after.today)
+    not departs_between(after.events, before.today, after.today),
+    not after.events.has(:departure(after.today))
 
   claim after.standing.keeps_coverage_of(before.standing, after.today)
 
@@ -81,18 +86,55 @@ pub proof fn a_lock_holds(
 ) {
   require before.is_right(policy, history, today), after.is_right(policy, later_history, later)
   require today <= later, have_same_past(history, later_history, today)
-  require later_history.departed_before(later) is none
+  require later_history.departed_by(later) is none
   require later_history.service_start(later, policy.break_weeks)
     == history.service_start(today, policy.break_weeks)
 
   claim after.keeps_coverage_of(before, later)
 
-  if before.status is not :departed(_)
-      and history.service_start(today, policy.break_weeks) is some(hired) {
-    earned_days_stay_earned(
-      policy, hired, history, today, before.outcomes, later_history, later, after.outcomes,
+  if history.service_start(today, policy.break_weeks) is some(hired) {
+    offered_days_stay_earned(
+      policy, hired, history, today, before, later_history, later, after.outcomes,
     )
-    prove before.follows_outcomes(today) and after.follows_outcomes(later)
+    prove after.follows_outcomes(later)
+    prove if before.status is not :departed(_) { before.follows_outcomes(today) }
+  }
+}
+
+proof fn offered_days_stay_earned(
+  policy: Policy,
+  hired: Day,
+  history: History,
+  today: Day,
+  before: Standing,
+  later_history: History,
+  later: Day,
+  after: [Outcome],
+) {
+  require before.is_right(policy, history, today)
+  require history.service_start(today, policy.break_weeks) == hired
+  require is_replay(after, policy, later_history, hired, later)
+  require today <= later, have_same_past(history, later_history, today)
+
+  claim every day: Day {
+    if covers(before.offers, day) { is_earned(after, day) }
+  }
+
+  match history.departed_by(today) {
+    none => earned_days_stay_earned(
+      policy, hired, history, today, before.outcomes, later_history, later, after,
+    )
+    some(last_day) => if last_day == today {
+      prove every all: List<Outcome> {
+        if is_replay(all, policy, history, hired, today) and before.outcomes == finished_of(all) {
+          every day: Day {
+            if is_earned(before.outcomes, day) { is_earned(after, day) }
+          }
+        }
+      } by {
+        earned_days_stay_earned(policy, hired, history, today, all, later_history, later, after)
+      }
+    }
   }
 }
 

@@ -14,7 +14,12 @@ const diary_start: Day = 19_700  // In December 2023.
 const diary_days = 1100
 
 // One day of a driver's career. A diary has one for each day from `diary_start`.
-data Entry { is_employed: Bool = false, hours: Hours = 0, on_leave_since: Day? = none }
+data Entry {
+  is_employed: Bool = false,
+  is_last_day: Bool = false,
+  hours: Hours = 0,
+  on_leave_since: Day? = none,
+}
 
 fn random_policy(edit rng: random.Rng) -> Policy {
   measure_from = diary_start + Day(rng.below(1500))
@@ -46,6 +51,7 @@ fn random_career(edit rng: random.Rng) -> (List<Entry>, List<Event>) {
     last = min(first + rng.below(1000), diary_days - 1)
     events.push(:hire(diary_start + Day(first)))
     events.push(:departure(diary_start + Day(last)))
+    diary[last].is_last_day = true
     for at in first..=last {
       day = diary_start + Day(at)
       diary[at].is_employed = true
@@ -161,18 +167,19 @@ fn model_standing(policy: Policy, diary: [Entry], today: Day) -> Standing? {
 
   var outcomes = model_periods(policy, try hired, last_day)
     .map(period => model_outcome(policy, diary, period, last_day))
-  if last_day < today {
-    outcomes.retain(outcome => outcome.period.measured.last <= last_day)
-    return Standing { status: :departed(last_day), offers: [], outcomes }
-  }
-
+  has_left = diary[Int(last_day - diary_start)].is_last_day
   var offers = List<Span>(), run_start: Day? = none
   for day in today..today + 1000 {
-    if verdicts_for(outcomes, day).has(:qualified) {
+    if verdicts_for(outcomes, day).has(:qualified) and not (has_left and day > last_day) {
       run_start = run_start else day
     } else if run_start.take() is some(first) {
       offers.push(Span { first, last: day - 1 })
     }
+  }
+
+  if has_left {
+    outcomes.retain(outcome => outcome.period.measured.last <= last_day)
+    return Standing { status: :departed(last_day), offers, outcomes }
   }
 
   var chance = today
@@ -194,6 +201,20 @@ test "a standing matches the model's" (seed: u64) {
   for _ in 0..12 {
     today = diary_start + Day(rng.below(diary_days))
     expect Standing.of(policy, history, today) == model_standing(policy, diary, today)
+  }
+}
+
+test "a standing matches the model's around each hire and departure" (seed: u64) {
+  var rng = random.new(seed)
+  policy = random_policy(edit rng)
+  (diary, events) = random_career(edit rng)
+  history = History.of(events)
+  for event in events {
+    if event is :hire(day) | :departure(day) {
+      for today in day - 1..=min(day + 1, diary_start + Day(diary_days - 1)) {
+        expect Standing.of(policy, history, today) == model_standing(policy, diary, today)
+      }
+    }
   }
 }
 

@@ -4,7 +4,7 @@ import ./calendar { Day, Span, are_apart, covers, merged }
 import ./history {
   Event, History, departs_between, have_same_past, have_same_past_events, is_consistent,
   is_employed_on, is_fresh_start, only_a_departure_ends_employment, service_goes_on,
-  service_runs_from_the_latest_fresh_start, staying_on_is_no_break,
+  service_runs_from_the_latest_fresh_start, staying_on_is_no_break, stays_on_after,
 }
 import ./policy { Period, Policy, added_periods_lock_later, periods_are_only_added }
 
@@ -15,7 +15,8 @@ pub type Verdict = qualified | fell_short | open(needed: Hours)
 
 pub data Outcome { period: Period, average: Average, verdict: Verdict }
 
-// `through` is the last day that the status is locked in for, whatever hours the driver works.
+// `through` is the last day that the status is locked in for, whatever hours the driver works. A
+// driver has departed from the end of their last day, and may still be offered that day.
 pub type Status = eligible(through: Day) | not_eligible(through: Day) | departed(last_day: Day)
 
 pub data Standing {
@@ -69,6 +70,10 @@ pub spec fn is_replay(
 
 pub spec fn periods_of(outcomes: [Outcome]) -> [Period] { outcomes.map(outcome => outcome.period) }
 
+pub spec fn finished_of(outcomes: [Outcome]) -> [Outcome] {
+  outcomes.filter(outcome => outcome.verdict is not :open(_))
+}
+
 // Whether some period that qualified has this day in its lock, whatever the other periods came to.
 pub spec fn is_earned(outcomes: [Outcome], day: Day) -> Bool {
   any outcome in outcomes {
@@ -107,13 +112,18 @@ pub spec fn Standing.follows_outcomes(self, today: Day) -> Bool {
     }
 }
 
-// A driver who has departed is offered nothing. Anyone else's standing follows from their periods.
+// A driver who has departed keeps the periods that finished by their last day, and is offered
+// nothing past it. Anyone else's standing follows from their periods.
 pub spec fn Standing.is_right(self, policy: Policy, history: History, today: Day) -> Bool {
-  match history.departed_before(today) {
+  match history.departed_by(today) {
     some(last_day) => @status == :departed(last_day)
-      and @offers.is_empty()
-      and every outcome in @outcomes {
-        outcome.verdict is not :open(_) and outcome.is_right(policy, history, last_day)
+      and @offers.size <= 1
+      and (every day: Day {
+        covers(@offers, day) == (today <= day <= last_day and is_earned(@outcomes, day))
+      })
+      and history.service_start(today, policy.break_weeks) is some(start)
+      and any all: List<Outcome> {
+        is_replay(all, policy, history, start, last_day) and @outcomes == finished_of(all)
       }
     none => @follows_outcomes(today)
       and history.service_start(today, policy.break_weeks) is some(start)
@@ -134,10 +144,17 @@ pub fn Standing.of(policy: Policy, history: History, today: Day) -> Standing? {
   claim if succeeds and result is some(standing) { standing.is_right(policy, history, today) }
 
   hired = try history.service_start(today, policy.break_weeks)
-  if history.departed_before(today) is some(last_day) {
+  if history.departed_by(today) is some(last_day) {
     finished =
       replay(policy, history, hired, last_day).filter(outcome => outcome.verdict is not :open(_))
-    return Standing { status: :departed(last_day), offers: [], outcomes: finished }
+
+    // Their last day is still one of their employment, so they keep it if they earned it.
+    is_covered = today == last_day
+      and finished.any(
+        outcome => outcome.verdict is :qualified and outcome.period.locked.has(today)
+      )
+    offers: List<Span> = if is_covered { [Span { first: today, last: today }] } else { [] }
+    return Standing { status: :departed(last_day), offers, outcomes: finished }
   }
 
   standing_from(replay(policy, history, hired, today), today)
