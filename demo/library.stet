@@ -1,10 +1,6 @@
 // Uses the library directly: a driver works through January, and then stops.
+import benefits { Day, Event, History, Policy, Shift, Standing }
 import json
-import /src/average { Shift }
-import /src/calendar { Day }
-import /src/history { Event, History }
-import /src/policy { Policy }
-import /src/standing { Standing }
 
 const policy_json: [u8] = embed "policy.json"
 
