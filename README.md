@@ -51,7 +51,9 @@ ana,departure,2026-12-18,,
 
 ## The library
 
-`Standing.of(policy, History.of(events), day)` gives one driver's status, their offers of coverage, and each period's outcome. It reads no files and no clock. [demo/library.stet](demo/library.stet) is a whole program to start from:
+`Standing.of(policy, History.of(events), day)` gives one driver's status, their offers of coverage, and each period's outcome. It reads no files and no clock. [benefits.stet](benefits.stet) lists the types that a caller gets.
+
+To use it in another Stet project, run `stet add DIR fleet/benefits` there, with this folder as DIR, and `import fleet/benefits`. [demo/library.stet](demo/library.stet) is a whole program to start from. Inside this project, its import is just `benefits`:
 
     stet build demo/library.stet -o tmp/library
     tmp/library

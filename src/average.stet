@@ -27,7 +27,7 @@ pub spec fn is_on_leave(day: Int, leaves: [Span]) -> Bool {
 }
 
 // Shifts and leaves may be in any order, and leaves may overlap.
-pub fn Average.over(span: Span, shifts: [Shift], leaves: [Span]) -> Average {
+internal fn Average.over(span: Span, shifts: [Shift], leaves: [Span]) -> Average {
   claim result.hours.units == worked(span, shifts)
   claim result.days == counted_days(span, leaves)
 
@@ -45,7 +45,7 @@ pub fn Average.over(span: Span, shifts: [Shift], leaves: [Span]) -> Average {
 }
 
 // A period that's all leave has no days, and meets every threshold.
-pub fn Average.meets(self, threshold: WeeklyHours) -> Bool {
+internal fn Average.meets(self, threshold: WeeklyHours) -> Bool {
   // This is hours / (days / 7) >= threshold, multiplied out.
   claim result == (@hours.units * 7 >= threshold.units * @days)
 
@@ -53,7 +53,7 @@ pub fn Average.meets(self, threshold: WeeklyHours) -> Bool {
 }
 
 // The fewest further hours that would bring this average up to the threshold.
-pub fn Average.shortfall(self, threshold: WeeklyHours) -> Hours {
+internal fn Average.shortfall(self, threshold: WeeklyHours) -> Hours {
   claim result >= 0
 
   required = Hours.units((threshold.units * @days).ceil_div(7))

@@ -34,7 +34,7 @@ pub Day is FromText {
 // month. It may be outside the calendar.
 pub spec data MonthDay { month: Int, day: Int }
 
-pub spec fn Day.month_day(self) -> MonthDay {
+internal spec fn Day.month_day(self) -> MonthDay {
   opaque
 
   claim 0 <= result.month < 120_000 and 1 <= result.day <= days_in(result.month)
@@ -52,7 +52,7 @@ pub spec fn days_in(month: Int) -> Int {
 }
 
 // The same day of the month, that many months on, or that month's last day if it's too short.
-pub spec fn Day.months_on(self, months: Int) -> MonthDay {
+internal spec fn Day.months_on(self, months: Int) -> MonthDay {
   month = @month_day().month + months
   MonthDay { month, day: min(@month_day().day, days_in(month)) }
 }
@@ -76,7 +76,7 @@ pub proof fn months_follow_on(day: Day, next: Day) {
 }
 
 // If the month that this reaches is too short, the result is its last day.
-pub fn Day.plus_months(self, months: Int) -> Day {
+internal fn Day.plus_months(self, months: Int) -> Day {
   claim succeeds == (0 <= @months_on(months).month < 120_000)
   claim if succeeds { result.month_day() == @months_on(months) }
 
@@ -85,13 +85,13 @@ pub fn Day.plus_months(self, months: Int) -> Day {
 
 // Counts how often the month changes between this day and `other`, whatever their days of the
 // month.
-pub fn Day.months_until(self, other: Day) -> Int {
+internal fn Day.months_until(self, other: Day) -> Int {
   claim result == other.month_day().month - @month_day().month
 
   @date().year_month().months_until(other.date().year_month())
 }
 
-pub fn Day.start_of_month(self) -> Day {
+internal fn Day.start_of_month(self) -> Day {
   claim result.month_day() == MonthDay { month: @month_day().month, day: 1 }
 
   Day.from_date(@date().with_day(1))
@@ -109,11 +109,11 @@ pub fn Span.has(self, day: Day) -> Bool { @first <= day <= @last }
 pub fn Span.days(self) -> Int { Int(@last) - Int(@first) + 1 }
 
 // What's left of this span from `day` on, if anything.
-pub fn Span.rest_from(self, day: Day) -> Span? {
+internal fn Span.rest_from(self, day: Day) -> Span? {
   if @last < day { none } else { Span { first: max(@first, day), last: @last } }
 }
 
-pub spec fn Span.ends_just_before(self, date: MonthDay) -> Bool {
+internal spec fn Span.ends_just_before(self, date: MonthDay) -> Bool {
   Day.of(Int(@last) + 1) is some(next) and next.month_day() == date
 }
 

@@ -42,7 +42,7 @@ spec fn are_in_order(spells: [Spell]) -> Bool {
 
 // Whether a history holds just these events, in whatever order they came. Nothing is dropped,
 // repeated or made up, even where two shifts are identical.
-pub spec fn History.is_record_of(self, events: [Event]) -> Bool {
+internal spec fn History.is_record_of(self, events: [Event]) -> Bool {
   (every shift: Shift { @shifts.count_of(shift) == events.count_of(:shift(shift)) })
     and (every leave: Span {
       @leaves.count_of(leave) == events.count_of(:protected_leave(leave))
@@ -76,7 +76,7 @@ Inconsistent is Shown {
 }
 
 // Events may be in any order. It fails if they contradict each other.
-pub fn History.of(take events: List<Event>) -> History {
+pub fn History.of(take events: List<Event>) -> History fails Inconsistent {
   claim never panics
   claim succeeds == is_consistent(old events)
   claim if succeeds { result.is_record_of(old events) }
@@ -97,7 +97,7 @@ pub fn History.of(take events: List<Event>) -> History {
 }
 
 // The day that an event happens on, or begins on.
-pub spec fn Event.day(self) -> Day {
+internal spec fn Event.day(self) -> Day {
   match self {
     :hire(day) | :departure(day) => day
     :shift(shift) => shift.day
@@ -155,7 +155,7 @@ fn History.record(edit self, event: Event) {
 
 // The hire that the driver's periods count from, which is their first, or their latest after a long
 // break. It's none if they haven't been hired by `today`.
-pub fn History.service_start(self, today: Day, break_weeks: Weeks) -> Day? {
+internal fn History.service_start(self, today: Day, break_weeks: Weeks) -> Day? {
   @spells.last_where(spell => spell.hired <= today and spell.starts_over(break_weeks))?.hired
 }
 
@@ -165,14 +165,14 @@ fn Spell.starts_over(self, break_weeks: Weeks) -> Bool {
 }
 
 // The driver's last day, if they've left by the end of `today` and haven't come back by then.
-pub fn History.departed_by(self, today: Day) -> Day? {
+internal fn History.departed_by(self, today: Day) -> Day? {
   departed = try @spells.last_where(spell => spell.hired <= today)?.departed
   if departed <= today { departed } else { none }
 }
 
 // The average over a span, as it's known at the end of `today`. Later shifts don't count yet, and
 // nor does leave that begins later.
-pub fn History.average(self, span: Span, today: Day) -> Average {
+internal fn History.average(self, span: Span, today: Day) -> Average {
   claim result.hours.units == @worked_by(span, today)
     and result.days == @days_counted_by(span, today)
   claim if span.last <= today { result.hours.units == worked(span, @shifts) }
@@ -183,10 +183,10 @@ pub fn History.average(self, span: Span, today: Day) -> Average {
   Average.over(span, shifts, leaves)
 }
 
-pub spec fn History.worked_by(self, span: Span, today: Day) -> Int {
+internal spec fn History.worked_by(self, span: Span, today: Day) -> Int {
   worked(span, @shifts.filter(shift => shift.day <= today))
 }
 
-pub spec fn History.days_counted_by(self, span: Span, today: Day) -> Int {
+internal spec fn History.days_counted_by(self, span: Span, today: Day) -> Int {
   counted_days(span, @leaves.filter(leave => leave.first <= today))
 }

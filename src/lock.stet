@@ -35,7 +35,7 @@ pub spec fn Report.is_in_service_since(self, since: Day, policy: Policy) -> Bool
 }
 
 // Whether a driver still has all the coverage that they were told of, from `today` on.
-pub spec fn Standing.keeps_coverage_of(self, earlier: Standing, today: Day) -> Bool {
+internal spec fn Standing.keeps_coverage_of(self, earlier: Standing, today: Day) -> Bool {
   (every day: Day {
     if day >= today and covers(earlier.offers, day) { covers(@offers, day) }
   })

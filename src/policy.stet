@@ -63,7 +63,7 @@ fn months_from(anchor: Day, offset: Int, count: Months) -> Span {
 }
 
 // Period 0 is the one that the policy gives.
-pub fn Regular.period(self, number: Int) -> Period {
+internal fn Regular.period(self, number: Int) -> Period {
   claim succeeds
     == (@measure_from.months_on(number * @lock_months).month >= 0
       and @lock_from.months_on((number + 1) * @lock_months).month < 120_000)
@@ -81,7 +81,7 @@ pub fn Regular.period(self, number: Int) -> Period {
 fn Regular.lock_start(self, number: Int) -> Day { @lock_from.plus_months(number * @lock_months) }
 
 // The number of the first period that someone who's hired on this day is there for all of.
-pub fn Regular.first_number(self, hired: Day) -> Int {
+internal fn Regular.first_number(self, hired: Day) -> Int {
   claim if succeeds { @is_first_offset(result * @lock_months, hired) }
 
   number = @measure_from.months_until(hired).ceil_div(@lock_months)
@@ -95,7 +95,7 @@ fn first_of_month_from(day: Day) -> Day {
 }
 
 // If a newcomer's lock would end before their first regular one begins, it's extended to meet it.
-pub fn Policy.newcomer_period(self, hired: Day) -> Period {
+internal fn Policy.newcomer_period(self, hired: Day) -> Period {
   claim if succeeds {
     every number: Int {
       if @regular.is_first_offset(number * @regular.lock_months, hired) {
@@ -130,7 +130,7 @@ pub fn Policy.newcomer_period(self, hired: Day) -> Period {
 
 // A driver's newcomer period, and then each of their regular ones that has begun by `today`. If
 // none of those is still being measured, the next one is included too.
-pub fn Policy.periods(self, hired: Day, today: Day) -> List<Period> {
+internal fn Policy.periods(self, hired: Day, today: Day) -> List<Period> {
   claim never panics
   claim if hired <= today and @has_room_after(today) { succeeds }
   claim if succeeds { @is_schedule(hired, today, result) }
@@ -165,4 +165,4 @@ fn is_due(period: Period, previous: Period, today: Day) -> Bool {
 }
 
 // Whether all of the measuring is done by the end of `today`.
-pub fn Period.is_finished(self, today: Day) -> Bool { @measured.last <= today }
+internal fn Period.is_finished(self, today: Day) -> Bool { @measured.last <= today }

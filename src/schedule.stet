@@ -3,7 +3,7 @@
 part of policy
 
 // Whether these are a driver's periods, in order, up to the last one that's due.
-pub spec fn Policy.is_schedule(self, hired: Day, today: Day, periods: [Period]) -> Bool {
+internal spec fn Policy.is_schedule(self, hired: Day, today: Day, periods: [Period]) -> Bool {
   @begins_schedule(hired, today, periods)
     and today < periods[periods.size - 1].measured.last
     and today.month_day().is_before(
@@ -30,7 +30,7 @@ spec fn Regular.offset_of(self, period: Period) -> Int {
 }
 
 // Whether this is one of the company's regular periods.
-pub spec fn Regular.has_period(self, period: Period) -> Bool {
+internal spec fn Regular.has_period(self, period: Period) -> Bool {
   offset = @offset_of(period)
   period.kind is :regular
     and offset % @lock_months == 0
@@ -70,7 +70,7 @@ spec fn first_on_or_after(day: Day) -> MonthDay {
 
 // Whether the calendar goes on long enough after `today` for a newcomer's period, and for the next
 // few regular ones.
-pub spec fn Policy.has_room_after(self, today: Day) -> Bool {
+internal spec fn Policy.has_room_after(self, today: Day) -> Bool {
   months_left = 120_000 - today.month_day().month
   lead = @regular.lock_from.month_day().month - @regular.measure_from.month_day().month
   @newcomer.measure_months + @newcomer.wait_months + @newcomer.lock_months + 2 < months_left

@@ -1,6 +1,6 @@
 // Decides a driver's standing on a date. This is the library's entry point.
 import ./average { Average, Hours, counted_days, worked }
-import ./calendar { Day, Span, are_apart, covers, merged }
+import ./calendar { Day, OutsideCalendar, Span, are_apart, covers, merged }
 import ./history {
   Event, History, departs_between, have_same_past, have_same_past_events, is_consistent,
   is_employed_on, is_fresh_start, only_a_departure_ends_employment, service_goes_on,
@@ -44,7 +44,7 @@ pub spec fn is_enough(
     >= policy.weekly_hours.units * history.days_counted_by(period.measured, today)
 }
 
-pub spec fn Outcome.is_right(self, policy: Policy, history: History, today: Day) -> Bool {
+internal spec fn Outcome.is_right(self, policy: Policy, history: History, today: Day) -> Bool {
   @average.hours.units == history.worked_by(@period.measured, today)
     and @average.days == history.days_counted_by(@period.measured, today)
     and (@verdict is :qualified) == qualifies(policy, history, @period, today)
@@ -92,7 +92,7 @@ pub spec fn can_be_earned(outcomes: [Outcome], day: Day) -> Bool {
 
 // The offers are exactly the earned days, and an eligible driver is told the end of today's run of
 // them. Anyone else is told the last day before one that can be earned.
-pub spec fn Standing.follows_outcomes(self, today: Day) -> Bool {
+internal spec fn Standing.follows_outcomes(self, today: Day) -> Bool {
   (every day: Day {
     covers(@offers, day) == (day >= today and is_earned(@outcomes, day))
   })
@@ -114,7 +114,7 @@ pub spec fn Standing.follows_outcomes(self, today: Day) -> Bool {
 
 // A driver who has departed keeps the periods that finished by their last day, and is offered
 // nothing past it. Anyone else's standing follows from their periods.
-pub spec fn Standing.is_right(self, policy: Policy, history: History, today: Day) -> Bool {
+internal spec fn Standing.is_right(self, policy: Policy, history: History, today: Day) -> Bool {
   match history.departed_by(today) {
     some(last_day) => @status == :departed(last_day)
       and @offers.size <= 1
@@ -133,7 +133,8 @@ pub spec fn Standing.is_right(self, policy: Policy, history: History, today: Day
 
 // A driver's standing at the end of `today`, or none if they haven't been hired by then. It fails
 // only if a period falls outside the calendar.
-pub fn Standing.of(policy: Policy, history: History, today: Day) -> Standing? {
+pub fn Standing.of(policy: Policy, history: History, today: Day) -> Standing?
+    fails OutsideCalendar {
   claim never panics
   claim terminates
   claim if policy.has_room_after(today) { succeeds }

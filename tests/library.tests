@@ -1,5 +1,7 @@
 // These tests see the library as another project does, through benefits.stet alone.
-import benefits { Day, Event, History, Inconsistent, OutsideCalendar, Policy, Shift, Span, Standing }
+import benefits {
+  Day, Event, History, Inconsistent, OutsideCalendar, Policy, Shift, Span, Standing,
+}
 import json
 
 const policy_json: [u8] = embed "../demo/policy.json"
@@ -10,8 +12,11 @@ fn demo_policy() -> Policy { json.decode_strict<Policy>(policy_json) }
 
 test "a caller can give every kind of event, and read all of a standing" {
   leave = Span { first: on("2027-01-08"), last: on("2027-01-31") }
-  var events: List<Event> =
-    [:hire(on("2027-01-01")), :protected_leave(leave), :departure(on("2027-12-31"))]
+  var events: List<Event> = [
+    :hire(on("2027-01-01")),
+    :protected_leave(leave),
+    :departure(on("2027-12-31")),
+  ]
   for day in on("2027-01-01")..leave.first { events.push(:shift(Shift { day, hours: 4.5 })) }
 
   standing = Standing.of(demo_policy(), History.of(events), on("2027-04-15"))
@@ -25,8 +30,10 @@ test "a caller can give every kind of event, and read all of a standing" {
 }
 
 test "a caller can tell why a call failed" {
-  expect History.of([:departure(on("2027-01-04"))])
-    fails Inconsistent { conflict: :stray_departure, .. }
+  expect History.of([:departure(on("2027-01-04"))]) fails Inconsistent {
+    conflict: :stray_departure,
+    ..,
+  }
 
   late = on("9999-12-31")
   expect Standing.of(demo_policy(), History.of([:hire(late)]), late) fails OutsideCalendar {}

@@ -1,0 +1,47 @@
+// Decides which drivers have earned benefits, and through what date.
+//
+// `History.of(events)` checks one driver's events, and `Standing.of(policy, history, day)` gives
+// their standing at the end of that day. demo/library.stet is a whole program that uses both.
+pub module
+
+import ./src/average
+import ./src/calendar
+import ./src/history
+import ./src/policy
+import ./src/standing
+
+// Days and hours.
+pub type Day = calendar.Day
+pub type Span = calendar.Span
+pub type Hours = average.Hours
+
+// The company's rules.
+pub type Policy = policy.Policy
+pub type Regular = policy.Regular
+pub type Newcomer = policy.Newcomer
+pub type NewcomerStart = policy.NewcomerStart
+pub type WeeklyHours = average.WeeklyHours
+pub type Weeks = policy.Weeks
+pub type Months = policy.Months
+pub type WaitMonths = policy.WaitMonths
+
+// What happened to a driver.
+pub type History = history.History
+pub type Event = history.Event
+pub type Shift = average.Shift
+pub type ShiftHours = average.ShiftHours
+pub type Spell = history.Spell
+
+// What they've earned.
+pub type Standing = standing.Standing
+pub type Status = standing.Status
+pub type Outcome = standing.Outcome
+pub type Verdict = standing.Verdict
+pub type Average = average.Average
+pub type Period = policy.Period
+pub type Kind = policy.Kind
+
+// The failures of `History.of` and `Standing.of`.
+pub type Inconsistent = history.Inconsistent
+pub type Conflict = history.Conflict
+pub type OutsideCalendar = calendar.OutsideCalendar
