@@ -74,6 +74,14 @@ test "a driver who's unknown, or not hired yet, is refused" with scenarios {
   })
 }
 
+test "spaces around the name after --driver are ignored, as they are in the history"
+    with scenarios {
+  with_tool(() => {
+    name = each(" ben", "ben ", " ben ")
+    expect run_command("{demo} --driver '{name}'") == run_command("{demo} --driver ben")
+  })
+}
+
 test "a wrong policy is refused" with scenarios {
   with_tool(() => {
     write_file("policy.json", demo_policy.replace("2027-01-01", "2026-11-30"))
