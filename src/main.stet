@@ -47,7 +47,8 @@ fn read_drivers(file: cli.File) -> List<Driver> {
 }
 
 fn render(policy: Policy, drivers: [Driver], options: Options) -> Text {
-  name = options.driver else return report.roster(policy, drivers, options.on)
+  given = options.driver else return report.roster(policy, drivers, options.on)
+  name = given.trim()
   named = drivers.first_where(driver => driver.name == name)
     else fail Failure.refused("no driver is named {name}")
   report.explanation(policy, named, options.on)
