@@ -133,6 +133,21 @@ test "a missing file or date exits with 2" with scenarios {
   })
 }
 
+test "a failed read or write never passes for a whole roster" with scenarios {
+  with_tool(() => {
+    whole = run_command(demo)
+    simulate(() => {
+      result = run_command(demo)
+      match result.exit_code {
+        2 => expect result.stdout.is_empty()
+        3 => expect result.stderr.starts_with("benefits: the output is incomplete: ")
+        137 => expect whole.stdout.starts_with(result.stdout)  // The simulation killed it.
+        else => expect result == whole
+      }
+    })
+  })
+}
+
 test "a reader that goes away ends the tool with 141" with scenarios {
   with_tool(() => {
     process = start_command(demo)

@@ -1,4 +1,4 @@
-import ./helpers { daily, hire, on, yearly }
+import ./helpers { daily, departure, hire, leave_over, on, yearly }
 import ./history { History }
 
 // This driver earns their newcomer's lock, just misses the first regular one, and earns the second.
@@ -34,4 +34,27 @@ test "an explanation prints every period" {
   today = on("2026-11-01")
   row = roster(yearly(), [driver_with_a_gap()], today)
   expect explanation(yearly(), driver_with_a_gap(), today) == "{row}\n{expected}\n"
+}
+
+test "a driver's last day is printed as an offer of one day" {
+  events = daily("2024-05-10", "2025-07-31", 5) + [hire("2024-05-10"), departure("2025-07-31")]
+  expected = """
+    Driver  Standing                Offer coverage            Hours needed
+    hal     departed on 2025-07-31  2025-07-31 to 2025-07-31  -
+    """
+  expect roster(yearly(), [Driver { name: "hal", history: History.of(events) }], on("2025-07-31"))
+    == "{expected}\n"
+}
+
+test "an explanation tells a period that's all leave from one with no hours" {
+  history = History.of([hire("2024-05-10"), leave_over("2024-05-10", "2025-05-09")])
+  expected = """
+    Period    Measured                  Hours  Leave days  Weekly  Result         Locks in
+    newcomer  2024-05-10 to 2025-05-09   0.00         365       -  qualified      2025-07-01 to 2026-06-30
+    regular   2024-10-15 to 2025-10-14   0.00         207    0.00  fell short     2026-01-01 to 2026-12-31
+    regular   2025-10-15 to 2026-10-14   0.00           0       -  needs 1564.29  2027-01-01 to 2027-12-31
+    """
+  driver = Driver { name: "ida", history }
+  today = on("2025-11-01")
+  expect explanation(yearly(), driver, today) == "{roster(yearly(), [driver], today)}\n{expected}\n"
 }
