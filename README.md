@@ -105,6 +105,6 @@ These all suppose that the policy and the past events are the same in both repor
 
 - Reading the CSV and printing the roster are tested by examples, and against a day-by-day model on random fleets, from shuffled rows to printed cells.
 - The same model checks whole standings on random policies and careers.
-- Reading the policy, the table that `--driver` prints, exit codes, and which day and reason a refusal names are tested by examples. A script runs the built command on 1,000 drivers and 720,000 shifts.
+- Reading the policy, the table that `--driver` prints, exit codes, and which day and reason a refusal names are tested by examples. A simulation checks that a failed read or write never passes for a whole roster. A script runs the built command on 1,000 drivers and 720,000 shifts.
 
 The ranges of a policy's numbers and a shift's hours, and that a regular lock begins after its measuring ends, are checked at run time, as each is read or built.
