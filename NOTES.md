@@ -2,12 +2,8 @@
 
 ## Open questions
 SPEC.md is a short brief. Where it's silent, the program follows the look-back method of US employer health coverage, which the brief resembles, or else favors the driver.
-- **Should a period that's all protected leave qualify?** It has no average. Here it qualifies, so that leave can never cost a driver coverage. The price is that a part-time driver can earn coverage that way. With just one day outside leave and no hours, the same period falls short.
-- **Does a departure end a lock?** Here coverage ends with the last day employed, and not with that month or the lock. After a short break the lock resumes, and after a long one the driver starts over, even inside the old lock.
 - **Do hours worked on a day of protected leave count?** Here they do, and the day is still left out. So an hour a day through 46 weeks of leave earns a year's lock, with no work after it. The alternative is to leave those hours out too.
 - **Should a driver's day be held to 24 hours?** Here only each row is, so rows that were exported twice count twice, and 66 rows of 24 hours on one date earn a year's lock. The alternative is to refuse a day that's over 24.
-- **Should "not eligible through" skip a period that's out of reach?** Here a period that's still being measured could always be earned, even if it needs 1,564 hours on its last day. The date is never too late, but it may be too hopeful. Skipping needs a daily limit, and new leave can still put a period back in reach.
-- **Should a policy be held to the law's limits,** such as 12 months of measuring or 90 days of waiting? The brief names no law, so it isn't. Nor is anyone covered from the start for being hired as full time.
 
 ## Rules that must always hold
 1. **A lock holds.** Once I'm told that I'm covered through a date, no drop in my hours ends that sooner.
@@ -20,6 +16,7 @@ SPEC.md is a short brief. Where it's silent, the program follows the look-back m
 
 ## Other rules
 - An average is the period's hours over its weeks, where a week is seven days that aren't protected leave.
+- A period whose days are all left out has no average, and qualifies.
 - A shift counts wholly on its date. Rows for the same day add up, even identical ones.
 - Only protected leave is left out. Paid time off that should count as hours is entered as shifts.
 - A regular period applies only to a driver who was hired by its first day.
@@ -27,10 +24,13 @@ SPEC.md is a short brief. Where it's silent, the program follows the look-back m
 - A newcomer's lock that would end before their first regular lock begins is extended to meet it, whichever way it came out.
 - A period earns coverage only once it has finished. Until then, one that already has its hours needs 0.00.
 - "Eligible through" runs on through every adjoining lock that has been earned. "Not eligible through" ends the day before the earliest lock that has been earned, or still could be.
+- "Not eligible through" counts every period that's still being measured, however many hours it needs.
 - A departure that's dated after the report isn't known yet, so it doesn't shorten an offer.
+- Coverage ends with the last day employed. A lock resumes after a short break, and not after a long one.
 - Leave lowers the hours needed from the day that it begins, by its whole recorded length.
 - Hours needed are rounded up to a hundredth, and a shown average is rounded down. Neither is used to decide.
 - Only a departure begins a break, and weeks with no shifts never do. The days of a short break count in the average, with no hours.
 - A period that would begin on a day that its month lacks begins on that month's last day.
 - One bad row refuses the whole history, whatever its date. So does a hire while employed, or a shift, leave or departure while not employed. That includes leave that runs past a departure.
 - Names are compared exactly, apart from spaces around them.
+- A policy isn't held to any law's limits, and nobody is hired as full time.
