@@ -29,6 +29,18 @@ test "events that contradict each other are refused" {
     == "protected leave while not employed, on 2027-01-21"
 }
 
+test "a day of more than 24 hours is refused, even on leave" {
+  hired = hire("2027-01-04")
+  refusal = "shifts that add up to more than 24 hours, on 2027-01-05"
+  expect conflict_in(List.filled(66, shift_on("2027-01-05", 24)) + [hired]) == refusal
+  expect conflict_in([
+    hired,
+    shift_on("2027-01-05", 12),
+    leave_over("2027-01-05", "2027-01-08"),
+    shift_on("2027-01-05", 12.01),
+  ]) == refusal
+}
+
 test "a rehire starts over after 13 weeks away, and not a day sooner" {
   first_spell: List<Event> = [hire("2026-01-05"), departure("2026-12-31")]
   after_90_days = History.of(first_spell + [hire("2027-04-01")])

@@ -116,6 +116,64 @@ test "a wrong history is refused" with scenarios {
   })
 }
 
+// Measures each month, for the month that follows.
+fn write_monthly_policy(weekly_hours: Int) {
+  policy = """
+    \{
+      "weekly_hours": {weekly_hours},
+      "break_weeks": 13,
+      "regular": \{"measure_from": "2027-02-01", "measure_months": 1, "lock_from": "2027-03-01", "lock_months": 1},
+      "newcomer": \{"measure_from": "hire_day", "measure_months": 1, "wait_months": 0, "lock_months": 1}
+    }
+    """
+  write_file("policy.json", policy)
+}
+
+fn write_history(rows: [Text]) {
+  write_file("history.csv", "driver,event,date,hours,through\n{rows.join("\n")}\n")
+}
+
+// A row for a shift on each of these days of February 2027.
+fn february_shifts(name: Str, days: [Int], hours: Str) -> List<Text> {
+  days.map(day => "{name},shift,2027-02-{day.zero_pad(2)},{hours},")
+}
+
+test "a day of exactly 24 hours is accepted, and its identical rows all count" with scenarios {
+  roster = """
+    Driver  Standing                         Offer coverage  Hours needed
+    gus     not eligible through 2027-02-28  -               96.00 in 2027-02-01 to 2027-02-28; 96.00 in 2027-02-01 to 2027-02-28
+    hal     not eligible through 2027-02-28  -               96.00 in 2027-02-01 to 2027-02-28; 96.00 in 2027-02-01 to 2027-02-28
+    """
+  with_tool(() => {
+    write_monthly_policy(30)
+    write_history(
+      february_shifts("gus", [3, 3, 3], "8.00")
+        + ["gus,hire,2027-02-01,,", "hal,hire,2027-02-01,,", "hal,shift,2027-02-03,24.00,"]
+    )
+    expect run_command("policy.json history.csv --on 2027-02-10")
+      == CommandResult { stdout: "{roster}\n" }
+  })
+}
+
+test "a day of more than 24 hours is refused, whatever the report's date" with scenarios {
+  with_tool(() => {
+    write_monthly_policy(30)
+    write_history([
+      "gus,hire,2027-02-01,,",
+      "gus,shift,2027-02-02,8.00,",
+      "zelda,hire,2027-02-01,,",
+      "zelda,shift,2027-02-17,12.00,",
+      "zelda,shift,2027-02-18,8.00,",
+      "zelda,shift,2027-02-17,12.01,",
+    ])
+    options = each("--on 2027-02-10", "--on 2027-03-01", "--on 2027-03-01 --driver gus")
+    expect run_command("policy.json history.csv {options}") == failure(
+      1,
+      "history.csv: driver zelda: shifts that add up to more than 24 hours, on 2027-02-17",
+    )
+  })
+}
+
 test "a period past the calendar's end is refused" with scenarios {
   with_tool(() => {
     write_file("history.csv", "driver,event,date,hours,through\nana,hire,9999-12-31,,\n")
