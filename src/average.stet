@@ -12,6 +12,16 @@ pub data Shift { day: Day, hours: ShiftHours }
 // so that nothing is rounded.
 pub data Average { hours: Hours, days: Size } where hours >= 0
 
+// The hours of all of one day's shifts, in hundredths.
+pub spec fn worked_on(day: Int, shifts: [Shift]) -> Int {
+  shifts.sum(shift => if Int(shift.day) == day { shift.hours.units } else { 0 })
+}
+
+// Whether no day has more than 24 hours.
+pub spec fn fit_their_days(shifts: [Shift]) -> Bool {
+  every day: Int { worked_on(day, shifts) <= 2400 }
+}
+
 // The hours worked in a span, in hundredths.
 pub spec fn worked(span: Span, shifts: [Shift]) -> Int {
   shifts.sum(shift => if span.first <= shift.day <= span.last { shift.hours.units } else { 0 })

@@ -1,5 +1,5 @@
 // What happened to one driver: hires, shifts, protected leave and departures.
-import ./average { Average, Shift, counted_days, worked }
+import ./average { Average, Shift, counted_days, fit_their_days, worked }
 import ./calendar { Day, Span }
 import ./policy { Weeks }
 
@@ -21,6 +21,7 @@ pub type History {
   pub readonly leaves: List<Span> = [],
 }
   claim are_in_order(@spells)
+  claim fit_their_days(@shifts)
 
 // Each spell ends before the next begins, and knows how many days lie between the two.
 spec fn are_in_order(spells: [Spell]) -> Bool {
