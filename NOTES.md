@@ -3,7 +3,6 @@
 ## Open questions
 SPEC.md is a short brief. Where it's silent, the program follows the look-back method of US employer health coverage, which the brief resembles, or else favors the driver.
 - **Do hours worked on a day of protected leave count?** Here they do, and the day is still left out. So an hour a day through 46 weeks of leave earns a year's lock, with no work after it. The alternative is to leave those hours out too.
-- **Should a driver's day be held to 24 hours?** Here only each row is, so rows that were exported twice count twice, and 66 rows of 24 hours on one date earn a year's lock. The alternative is to refuse a day that's over 24.
 
 ## Rules that must always hold
 1. **A lock holds.** Once I'm told that I'm covered through a date, no drop in my hours ends that sooner.
@@ -13,6 +12,7 @@ SPEC.md is a short brief. Where it's silent, the program follows the look-back m
 5. **Coverage is earned.** Nobody is offered a day that no finished period earned, or, once their departure is known, any day after their last.
 6. **The hours that I'm told I need are right.** Working them qualifies me, and working any less doesn't.
 7. **I don't fall between periods.** From my first lock on, every day has a period that decides it.
+8. **A day has 24 hours.** No accepted history gives a driver more than that on one date.
 
 ## Other rules
 - An average is the period's hours over its weeks, where a week is seven days that aren't protected leave.
@@ -32,5 +32,6 @@ SPEC.md is a short brief. Where it's silent, the program follows the look-back m
 - Only a departure begins a break, and weeks with no shifts never do. The days of a short break count in the average, with no hours.
 - A period that would begin on a day that its month lacks begins on that month's last day.
 - One bad row refuses the whole history, whatever its date. So does a hire while employed, or a shift, leave or departure while not employed. That includes leave that runs past a departure.
+- So does a date on which one driver's shifts add up to more than 24.00, even a day of leave. The refusal names that driver's earliest contradiction.
 - Names are compared exactly, apart from spaces around them.
 - A policy isn't held to any law's limits, and nobody is hired as full time.

@@ -39,7 +39,7 @@ A JSON file, with every field required. The demo's periods are short, to keep it
 
 ## The history
 
-A CSV file, with its rows in any order. A rehire is another `hire`, and a `departure` is dated on the last day employed. A shift is 0 to 24 hours, with up to two decimal places.
+A CSV file, with its rows in any order. A rehire is another `hire`, and a `departure` is dated on the last day employed. A shift is 0 to 24 hours, with up to two decimal places, and a history is refused if one driver's shifts on one date add up to more than 24.
 
 ```csv
 driver,event,date,hours,through
@@ -76,7 +76,7 @@ The proofs run from the events that `History.of` is given to the standing that `
 
 **The history**
 - It holds exactly the events that were given, in whatever order, and identical shifts all count.
-- It's refused exactly when its events contradict each other: a hire while employed, or a shift, leave or departure while not employed.
+- It's refused exactly when its events contradict each other: a hire while employed, a shift, leave or departure while not employed, or more than 24 hours on one date (8).
 - A driver has departed only if they have a departure and no hire since. They start over exactly when they're rehired after at least `break_weeks` away. Shifts and leave play no part in either.
 
 **The periods**

@@ -33,6 +33,33 @@ spec fn leave_ends_by_each_departure(events: [Event]) -> Bool {
   }
 }
 
+spec fn has_no_overfull_day(events: [Event]) -> Bool {
+  every day: Int { hours_given_for(day, events) <= 2400 }
+}
+
+// The hours of the shifts that are dated on this day, in hundredths.
+spec fn hours_given_for(day: Int, events: [Event]) -> Int {
+  events.sum(event => if event is :shift(shift) and Int(shift.day) == day {
+    shift.hours.units
+  } else {
+    0
+  })
+}
+
+spec fn History.has_hours_left_for(self, event: Event) -> Bool {
+  if event is :shift(shift) {
+    worked_on(Int(shift.day), @shifts) + shift.hours.units <= 2400
+  }
+}
+
+// Whether the last shift, if there is one, is on the latest day, and that day has these hours.
+spec fn History.ends_with_a_day_of(self, hours: Hours) -> Bool {
+  if @shifts.last() is some(latest) {
+    hours.units == worked_on(Int(latest.day), @shifts)
+      and every shift in @shifts { shift.day <= latest.day }
+  }
+}
+
 // Whether this can be the next event of a history.
 spec fn History.fits(self, event: Event) -> Bool {
   is_employed = @spells.size > 0 and @spells[@spells.size - 1].departed is none

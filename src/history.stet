@@ -1,5 +1,5 @@
 // What happened to one driver: hires, shifts, protected leave and departures.
-import ./average { Average, Shift, counted_days, fit_their_days, worked }
+import ./average { Average, Hours, Shift, counted_days, fit_their_days, worked, worked_on }
 import ./calendar { Day, Span }
 import ./policy { Weeks }
 
@@ -61,13 +61,14 @@ spec fn are_spells_of(spells: [Spell], events: [Event]) -> Bool {
     }
 }
 
-// Each of these means that an event is missing or misdated, and a guess could cost a driver
-// coverage.
+// Each of these means that an event is missing, repeated or misdated, and a guess could cost a
+// driver coverage.
 pub table Conflict | message: LogLine {
   hired_twice      | "hired while already employed"
   stray_shift      | "a shift while not employed"
   stray_leave      | "protected leave while not employed"
   stray_departure  | "a departure while not employed"
+  overfull_day     | "shifts that add up to more than 24 hours"
 }
 
 pub data Inconsistent { day: Day, conflict: Conflict }
@@ -79,19 +80,27 @@ Inconsistent is Shown {
 // Events may be in any order. It fails if they contradict each other.
 pub fn History.of(take events: List<Event>) -> History fails Inconsistent {
   claim never panics
-  claim succeeds == is_consistent(old events)
+  claim succeeds == (is_consistent(old events) and has_no_overfull_day(old events))
   claim if succeeds { result.is_record_of(old events) }
 
   events.sort_by(event => event.order())
   proof order_makes_no_difference(events, old events)
-  var history = History {}
+  var history = History {}, day_hours: Hours = 0
   for at, event in events {
     invariant history.is_record_of(events[..at]) and is_consistent(events[..at])
+    invariant every day: Int {
+      worked_on(day, history.shifts) == hours_given_for(day, events[..at])
+    }
+
+    invariant history.ends_with_a_day_of(day_hours)
+    invariant every shift in history.shifts {
+      every i in at..events.size { shift.day <= events[i].day() }
+    }
 
     proof what_fits_is_consistent(history, events[..at], event)
     proof later_events_mend_nothing(events, at + 1)
     prove events[..at + 1] == events[..at] + [event]
-    history.record(event)
+    history.record(event, edit day_hours)
   }
 
   history
@@ -116,14 +125,19 @@ fn Event.order(self) -> (Day, Int) {
   }
 }
 
-fn History.record(edit self, event: Event) {
+// `day_hours` is the running total for the day of the latest shift.
+fn History.record(edit self, event: Event, edit day_hours: Hours) {
   // Events come in the order of their days.
   proved require every spell in @spells {
     spell.hired <= event.day()
       and if event is :hire(day) and spell.departed is some(last) { last < day }
   }
 
-  claim succeeds == (old self).fits(event)
+  proved require every shift in @shifts { shift.day <= event.day() }
+  proved require @ends_with_a_day_of(day_hours)
+
+  claim succeeds == ((old self).fits(event) and (old self).has_hours_left_for(event))
+  claim if succeeds { @ends_with_a_day_of(day_hours) }
 
   is_employed = @spells.last() is some(latest) and latest.departed is none
   match event {
@@ -134,6 +148,12 @@ fn History.record(edit self, event: Event) {
     }
     :shift(shift) => {
       if not is_employed { fail Inconsistent { day: shift.day, conflict: :stray_shift } }
+      if @shifts.last()?.day != shift.day { day_hours = 0 }
+      day_hours += shift.hours
+      if day_hours > 24 {
+        fail Inconsistent { day: shift.day, conflict: :overfull_day }
+      }
+
       @shifts.push(shift)
     }
     :protected_leave(leave) => {

@@ -1,3 +1,4 @@
+import random
 import ./helpers { departure, hire, leave_over, on, shift_on, span }
 
 fn conflict_in(take events: List<Event>) -> Text {
@@ -39,6 +40,26 @@ test "a day of more than 24 hours is refused, even on leave" {
     leave_over("2027-01-05", "2027-01-08"),
     shift_on("2027-01-05", 12.01),
   ]) == refusal
+}
+
+test "the first day that's over 24 hours is named, and no other history is refused" (seed: u64) {
+  var rng = random.new(seed)
+  hired = on("2027-01-04")
+  var events: List<Event> = [:hire(hired)], totals = List.filled(3, Hours(0))
+  for _ in 0..rng.below(10) {
+    at = rng.below(3)
+    hours = Hours.units(600 * rng.below(4) + rng.below(2))
+    totals[at] += hours
+    events.push(:shift(Shift { day: hired + Day(at), hours }))
+    if rng.below(4) == 0 { events.push(leave_over("2027-01-05", "2027-01-05")) }
+  }
+
+  match totals.find_where(total => total > 24) {
+    some(at) => expect History.of(events) fails Inconsistent { day, conflict: :overfull_day }
+      and day == hired + Day(at)
+    none => expect History.of(events).shifts.sum(shift => shift.hours.units)
+      == totals.sum(total => total.units)
+  }
 }
 
 test "a rehire starts over after 13 weeks away, and not a day sooner" {
