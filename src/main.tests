@@ -138,6 +138,115 @@ fn february_shifts(name: Str, days: [Int], hours: Str) -> List<Text> {
   days.map(day => "{name},shift,2027-02-{day.zero_pad(2)},{hours},")
 }
 
+test "light work during leave doesn't raise the average" with scenarios {
+  explanation = """
+    Driver  Standing                         Offer coverage  Hours needed
+    ana     not eligible through 2027-03-31  -               132.86 in 2027-03-01 to 2027-03-31
+
+    Period    Measured                  Hours  Leave days  Weekly  Result        Locks in
+    newcomer  2027-02-01 to 2027-02-28  50.00          14   25.00  fell short    2027-03-01 to 2027-03-31
+    regular   2027-02-01 to 2027-02-28  50.00          14   25.00  fell short    2027-03-01 to 2027-03-31
+    regular   2027-03-01 to 2027-03-31   0.00           0       -  needs 132.86  2027-04-01 to 2027-04-30
+    """
+  with_tool(() => {
+    write_monthly_policy(30)
+    write_history(
+      february_shifts("ana", [1, 2, 3, 4, 5, 8, 9, 10, 11, 12], "5.00")
+        + february_shifts("ana", [15, 16, 17, 18, 19, 22, 23, 24, 25, 26], "4.00")
+        + ["ana,hire,2027-02-01,,", "ana,protected_leave,2027-02-15,,2027-02-28"]
+    )
+    expect run_command("policy.json history.csv --on 2027-03-01 --driver ana")
+      == CommandResult { stdout: "{explanation}\n" }
+  })
+}
+
+test "a long shift on the day that leave begins counts, with its day" with scenarios {
+  explanation = """
+    Driver  Standing                     Offer coverage            Hours needed
+    ben     eligible through 2027-03-31  2027-03-01 to 2027-03-31  132.86 in 2027-03-01 to 2027-03-31
+
+    Period    Measured                  Hours  Leave days  Weekly  Result        Locks in
+    newcomer  2027-02-01 to 2027-02-28  66.00          13   30.80  qualified     2027-03-01 to 2027-03-31
+    regular   2027-02-01 to 2027-02-28  66.00          13   30.80  qualified     2027-03-01 to 2027-03-31
+    regular   2027-03-01 to 2027-03-31   0.00           0       -  needs 132.86  2027-04-01 to 2027-04-30
+    """
+  with_tool(() => {
+    write_monthly_policy(30)
+    write_history(
+      february_shifts("ben", [1, 2, 3, 8, 9, 10], "9.00")
+        + ["ben,shift,2027-02-15,12.00,", "ben,shift,2027-02-20,1.00,"]
+        + ["ben,hire,2027-02-01,,", "ben,protected_leave,2027-02-15,,2027-02-28"]
+    )
+    expect run_command("policy.json history.csv --on 2027-03-01 --driver ben")
+      == CommandResult { stdout: "{explanation}\n" }
+  })
+}
+
+test "a leave day's shifts are added up, and exactly a seventh is left out" with scenarios {
+  explanation = """
+    Driver  Standing                     Offer coverage            Hours needed
+    cruz    eligible through 2027-03-31  2027-03-01 to 2027-03-31  124.00 in 2027-03-01 to 2027-03-31
+
+    Period    Measured                  Hours  Leave days  Weekly  Result        Locks in
+    newcomer  2027-02-01 to 2027-02-28  60.01          13   28.00  qualified     2027-03-01 to 2027-03-31
+    regular   2027-02-01 to 2027-02-28  60.01          13   28.00  qualified     2027-03-01 to 2027-03-31
+    regular   2027-03-01 to 2027-03-31   0.00           0       -  needs 124.00  2027-04-01 to 2027-04-30
+    """
+  with_tool(() => {
+    write_monthly_policy(28)
+    write_history(
+      february_shifts("cruz", [1, 2, 3, 4, 8, 9, 10, 11], "7.00") + [
+        "cruz,hire,2027-02-01,,", "cruz,protected_leave,2027-02-15,,2027-02-21",
+        "cruz,protected_leave,2027-02-18,,2027-02-28", "cruz,shift,2027-02-16,4.00,",
+        "cruz,shift,2027-02-19,2.00,", "cruz,shift,2027-02-19,2.01,",
+      ]
+    )
+    expect run_command("policy.json history.csv --on 2027-03-01 --driver cruz")
+      == CommandResult { stdout: "{explanation}\n" }
+  })
+}
+
+test "a seventh isn't rounded, and a leave day's later shift isn't known yet" with scenarios {
+  explanation = """
+    Driver  Standing                         Offer coverage  Hours needed
+    dee     not eligible through 2027-02-28  -               50.00 in 2027-02-01 to 2027-02-28; 50.00 in 2027-02-01 to 2027-02-28
+
+    Period    Measured                  Hours  Leave days  Weekly  Result       Locks in
+    newcomer  2027-02-01 to 2027-02-28  44.29           6       -  needs 50.00  2027-03-01 to 2027-03-31
+    regular   2027-02-01 to 2027-02-28  44.29           6       -  needs 50.00  2027-03-01 to 2027-03-31
+    """
+  with_tool(() => {
+    write_monthly_policy(30)
+    write_history(
+      february_shifts("dee", [1, 2, 3, 8, 9], "8.00") + [
+        "dee,hire,2027-02-01,,", "dee,protected_leave,2027-02-15,,2027-02-21",
+        "dee,shift,2027-02-15,4.28,", "dee,shift,2027-02-17,4.29,", "dee,shift,2027-02-19,8.00,",
+      ]
+    )
+    expect run_command("policy.json history.csv --on 2027-02-17 --driver dee")
+      == CommandResult { stdout: "{explanation}\n" }
+  })
+}
+
+test "light work during leave neither spoils a period nor earns one" with scenarios {
+  roster = """
+    Driver  Standing                         Offer coverage            Hours needed
+    eli     eligible through 2027-03-31      2027-03-01 to 2027-03-31  132.86 in 2027-03-01 to 2027-03-31
+    fay     not eligible through 2027-03-31  -                         132.86 in 2027-03-01 to 2027-03-31
+    """
+  with_tool(() => {
+    write_monthly_policy(30)
+    write_history(
+      february_shifts("eli", [3, 10], "1.00")
+        + february_shifts("fay", [1, 2, 3, 4, 8, 9, 10, 11, 15, 16], "3.00")
+        + ["eli,hire,2027-02-01,,", "eli,protected_leave,2027-02-01,,2027-02-28"]
+        + ["fay,hire,2027-02-01,,", "fay,protected_leave,2027-02-01,,2027-02-21"]
+    )
+    expect run_command("policy.json history.csv --on 2027-03-01")
+      == CommandResult { stdout: "{roster}\n" }
+  })
+}
+
 test "a day of exactly 24 hours is accepted, and its identical rows all count" with scenarios {
   roster = """
     Driver  Standing                         Offer coverage  Hours needed

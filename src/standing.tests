@@ -57,6 +57,11 @@ test "protected leave saves a period that the same time off would have lost" {
   expect standing_on("2025-07-01", events + [leave]).status == :eligible(on("2026-06-30"))
 }
 
+test "an hour a day through 46 weeks of leave earns no lock" {
+  events = daily("2024-05-10", "2025-03-27", 1) + [leave_over("2024-05-10", "2025-03-27")]
+  expect standing_on("2025-07-01", events).status == :not_eligible(on("2025-12-31"))
+}
+
 test "the hours needed are just enough" {
   events = daily("2024-05-10", "2025-05-08", 4.25)  // 1,547 hours, of 1,564.2857...
   expect standing_on("2025-05-08", events).outcomes[0].verdict == :open(17.29)
