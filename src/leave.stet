@@ -1,5 +1,25 @@
-// The proof that protected leave never costs a driver coverage.
+// The proofs that protected leave never costs a driver coverage, and that light work during it
+// earns none.
 part of standing
+
+// A driver who works a seventh of the threshold or less on a day of leave has the same standing,
+// down to each period's average, as if they hadn't worked that day.
+pub proof fn light_work_on_leave_changes_nothing(
+  policy: Policy,
+  today: Day,
+  history: History,
+  resting: History,
+  day: Day,
+) {
+  require is_on_leave(Int(day), history.leaves),
+    worked_on(Int(day), history.shifts) * 7 <= policy.weekly_hours.units
+  require resting.spells == history.spells, is_permutation(resting.leaves, history.leaves)
+  require is_permutation(resting.shifts, history.shifts.filter(shift => shift.day != day))
+
+  claim if Standing.of(policy, history, today) returns standing {
+    Standing.of(policy, resting, today) returns same and same == standing
+  }
+}
 
 // With more of the same time counted as protected leave, a driver is offered at least the same
 // days.

@@ -1,5 +1,5 @@
 // Decides a driver's standing on a date. This is the library's entry point.
-import ./average { Average, Hours, counted_days, worked }
+import ./average { Average, Hours, counted_days, is_on_leave, worked, worked_on }
 import ./calendar { Day, OutsideCalendar, Span, are_apart, covers, merged }
 import ./history {
   Event, History, departs_between, have_same_past, have_same_past_events, is_consistent,
