@@ -1,21 +1,22 @@
 # Notes
 
 ## Open questions
-SPEC.md is a short brief. Where it's silent, the program follows the look-back method of US employer health coverage, which the brief resembles, or else favors the driver.
-- **Do hours worked on a day of protected leave count?** Here they do, and the day is still left out. So an hour a day through 46 weeks of leave earns a year's lock, with no work after it. The alternative is to leave those hours out too.
+There are none. SPEC.md is a short brief. Where it's silent, the program follows the look-back method of US employer health coverage, which the brief resembles, or else favors the driver.
 
 ## Rules that must always hold
 1. **A lock holds.** Once I'm told that I'm covered through a date, no drop in my hours ends that sooner.
 2. **An overlap favors me.** If either my newcomer's period or a regular one earned me coverage for a day, I have it.
-3. **Protected leave never counts against me.** Its days are left out of my average, each just once.
+3. **Protected leave never counts against me.** Its days are left out of my average with their hours, each just once. But one on which I work more than a seventh of the weekly threshold counts as an ordinary day.
 4. **Nothing is rounded.** An average right at the threshold qualifies, and one that's short by any amount doesn't.
 5. **Coverage is earned.** Nobody is offered a day that no finished period earned, or, once their departure is known, any day after their last.
-6. **The hours that I'm told I need are right.** Working them qualifies me, and working any less doesn't.
+6. **The hours that I'm told I need are right.** Working them on days outside the leave that has begun qualifies me, and working any less doesn't, unless long days on leave make up the rest.
 7. **I don't fall between periods.** From my first lock on, every day has a period that decides it.
 8. **A day has 24 hours.** No accepted history gives a driver more than that on one date.
+9. **Light work on leave earns nothing.** If I work a seventh of the weekly threshold or less on a day of protected leave, my standing is the same as if I hadn't worked that day.
 
 ## Other rules
-- An average is the period's hours over its weeks, where a week is seven days that aren't protected leave.
+- An average is the hours that count over the period's weeks, where a week is seven days that aren't left out.
+- A leave day's shifts are added up, and compared with a seventh of the threshold without rounding. A shift that's dated after the report isn't known yet, so for now its day is left out.
 - A period whose days are all left out has no average, and qualifies.
 - A shift counts wholly on its date. Rows for the same day add up, even identical ones.
 - Only protected leave is left out. Paid time off that should count as hours is entered as shifts.
@@ -27,7 +28,7 @@ SPEC.md is a short brief. Where it's silent, the program follows the look-back m
 - "Not eligible through" counts every period that's still being measured, however many hours it needs.
 - A departure that's dated after the report isn't known yet, so it doesn't shorten an offer.
 - Coverage ends with the last day employed. A lock resumes after a short break, and not after a long one.
-- Leave lowers the hours needed from the day that it begins, by its whole recorded length.
+- Leave lowers the hours needed from the day that it begins, by its whole recorded length, apart from the days that have come to count.
 - Hours needed are rounded up to a hundredth, and a shown average is rounded down. Neither is used to decide.
 - Only a departure begins a break, and weeks with no shifts never do. The days of a short break count in the average, with no hours.
 - A period that would begin on a day that its month lacks begins on that month's last day.

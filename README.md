@@ -15,7 +15,7 @@ A library and a small command, in Stet. They replay drivers' shifts, leave, depa
     eli     not eligible through 2027-02-28  2027-03-01 to 2027-05-31  100.00 in 2027-02-01 to 2027-02-28
     fay     departed on 2026-12-18           -                         -
 
-A report is as of the end of the `--on` day, and doesn't count events that begin later. So a driver has departed as of their last day, and is offered that day alone, if they earned it. "Hours needed" is what's still to be worked in each period that hasn't finished. Add `--driver ben` to see the periods behind one row.
+A report is as of the end of the `--on` day, and doesn't count events that begin later. So a driver has departed as of their last day, and is offered that day alone, if they earned it. "Hours needed" is what's still to be worked in each period that hasn't finished, on days outside the leave that has begun. Add `--driver ben` to see the periods behind one row. There, "Hours" is the hours that count, and "Leave days" is the days that were left out.
 
 It exits with 1 if it refuses the policy, the history or the driver's name, 2 for a wrong command line or a file that can't be read, and 3 if output was lost.
 
@@ -48,6 +48,8 @@ ana,shift,2026-11-02,7.25,
 ana,protected_leave,2026-11-10,,2026-12-04
 ana,departure,2026-12-18,,
 ```
+
+A day of protected leave is left out of an average, along with its hours, if its shifts come to a seventh of `weekly_hours` or less. If they come to more, it counts as an ordinary day. At 30 a week, 4.28 hours are left out, and 4.29 count.
 
 ## The library
 
@@ -85,17 +87,19 @@ The proofs run from the events that `History.of` is given to the standing that `
 - From a driver's first lock until the report's date, every day is in the lock of a period that has finished (7).
 
 **A standing**
-- A period qualifies exactly when it has finished, and its hours × 7 reach the threshold × its days outside protected leave. Nothing is rounded, and overlapping leave counts once (3, 4). With the same shifts, more leave never takes away an offered day (3).
+- A day is left out, with its hours, exactly when it's in protected leave and its shifts come to a seventh of the threshold or less. A period qualifies exactly when it has finished, and the hours of its other days × 7 reach the threshold × the number of those days. Nothing is rounded, and overlapping leave counts once (3, 4).
+- Working a seventh of the threshold or less on a day of leave gives the same standing as not working that day, down to each period's average (9).
+- With the same shifts, more leave never takes away an offered day (3).
 - A driver who hasn't departed is offered exactly the days, from the report's date on, that are in the lock of some period that qualified. So an overlap favors the driver (2).
 - A driver who has departed is offered nothing after their last day, even by a report on that day (5). Their periods are exactly those that had finished by then.
 - "Eligible through" is the end of the current run of earned days. "Not eligible through" is the day before the first lock that has been earned or is still being measured.
-- "Hours needed" is the least that would qualify, given the shifts so far and the leave that has begun (6). A shown average is rounded down.
+- "Hours needed" is the least that would qualify if it were worked outside the leave that has begun, given the shifts so far (6). A shown average is rounded down.
 - The two calls never panic, and `Standing.of` always ends. It can fail only on a date that's within a few of the policy's periods of the end of the year 9999.
 
 **From one report to a later one,** whatever events come after the first, as long as the driver is still employed at the end of the later date and hasn't started over:
 - Every day that was offered and hasn't passed is still offered, and an "eligible through" date that hasn't passed is never brought forward (1). A driver who has no departure always meets the conditions, however little they work.
 - A driver who was "not eligible through" a date isn't eligible on any day up to it.
-- A driver who works the hours needed in what's left of the period qualifies, and is offered what's left of its lock. One who works any less falls short, unless new leave has begun in that period (6).
+- A driver who works the hours needed in what's left of the period, on days outside the leave that had begun, qualifies, and is offered what's left of its lock. One who works any less, even with their long days on leave added, falls short, unless new leave has begun in that period (6).
 
 If the later date is the driver's last day, that day is still offered if it was before.
 

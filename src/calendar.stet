@@ -108,6 +108,8 @@ pub fn Span.has(self, day: Day) -> Bool { @first <= day <= @last }
 
 pub fn Span.days(self) -> Int { Int(@last) - Int(@first) + 1 }
 
+internal spec fn Span.each_day(self) -> [Int] { range_list(Int(@first), Int(@last) + 1) }
+
 // What's left of this span from `day` on, if anything.
 internal fn Span.rest_from(self, day: Day) -> Span? {
   if @last < day { none } else { Span { first: max(@first, day), last: @last } }

@@ -1,5 +1,8 @@
 // What happened to one driver: hires, shifts, protected leave and departures.
-import ./average { Average, Hours, Shift, counted_days, fit_their_days, worked, worked_on }
+import ./average {
+  Average, Hours, Shift, WeeklyHours, counted_days, counted_hours, fit_their_days, is_on_leave,
+  worked_on,
+}
 import ./calendar { Day, Span }
 import ./policy { Weeks }
 
@@ -193,21 +196,59 @@ internal fn History.departed_by(self, today: Day) -> Day? {
 
 // The average over a span, as it's known at the end of `today`. Later shifts don't count yet, and
 // nor does leave that begins later.
-internal fn History.average(self, span: Span, today: Day) -> Average {
-  claim result.hours.units == @worked_by(span, today)
-    and result.days == @days_counted_by(span, today)
-  claim if span.last <= today { result.hours.units == worked(span, @shifts) }
-  claim if span.last <= today { result.days == counted_days(span, @leaves) }
+internal fn History.average(self, span: Span, today: Day, threshold: WeeklyHours) -> Average {
+  claim result.hours.units == @hours_counted_by(span, today, threshold)
+    and result.days == @days_counted_by(span, today, threshold)
+  claim if span.last <= today {
+    result.hours.units == counted_hours(span, @shifts, @leaves, threshold)
+  }
+
+  claim if span.last <= today {
+    result.days == counted_days(span, @shifts, @leaves, threshold)
+  }
 
   shifts = @shifts.filter(shift => shift.day <= today)
   leaves = @leaves.filter(leave => leave.first <= today)
-  Average.over(span, shifts, leaves)
+  proof past_days_are_known(self, today)
+  Average.over(span, shifts, leaves, threshold)
 }
 
-internal spec fn History.worked_by(self, span: Span, today: Day) -> Int {
-  worked(span, @shifts.filter(shift => shift.day <= today))
+internal spec fn History.shifts_by(self, today: Day) -> [Shift] {
+  @shifts.filter(shift => shift.day <= today)
 }
 
-internal spec fn History.days_counted_by(self, span: Span, today: Day) -> Int {
-  counted_days(span, @leaves.filter(leave => leave.first <= today))
+internal spec fn History.leaves_by(self, today: Day) -> [Span] {
+  @leaves.filter(leave => leave.first <= today)
+}
+
+internal spec fn History.hours_counted_by(
+  self,
+  span: Span,
+  today: Day,
+  threshold: WeeklyHours,
+) -> Int {
+  counted_hours(span, @shifts_by(today), @leaves_by(today), threshold)
+}
+
+internal spec fn History.days_counted_by(
+  self,
+  span: Span,
+  today: Day,
+  threshold: WeeklyHours,
+) -> Int {
+  counted_days(span, @shifts_by(today), @leaves_by(today), threshold)
+}
+
+// All of a day's hours and leave are known once it has come, and none of its hours until then.
+pub proof fn past_days_are_known(history: History, today: Day) {
+  claim every day: Int {
+    worked_on(day, history.shifts_by(today))
+      == if day <= Int(today) { worked_on(day, history.shifts) } else { 0 }
+  }
+
+  claim every day: Int {
+    if day <= Int(today) {
+      is_on_leave(day, history.leaves_by(today)) == is_on_leave(day, history.leaves)
+    }
+  }
 }

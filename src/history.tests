@@ -79,11 +79,13 @@ test "an average knows all of a leave that has begun, and nothing that comes lat
     hire("2027-01-01"),
     shift_on("2027-01-10", 3),
     leave_over("2027-01-10", "2027-01-14"),
+    shift_on("2027-01-12", 5),
     shift_on("2027-01-15", 8),
     leave_over("2027-01-20", "2027-01-21"),
   ])
   january = span("2027-01-01", "2027-01-31")
-  expect history.average(january, on("2027-01-09")) == Average { hours: 0, days: 31 }
-  expect history.average(january, on("2027-01-10")) == Average { hours: 3, days: 26 }
-  expect history.average(january, on("2027-01-31")) == Average { hours: 11, days: 24 }
+  expect history.average(january, on("2027-01-09"), 30) == Average { hours: 0, days: 31 }
+  expect history.average(january, on("2027-01-10"), 30) == Average { hours: 0, days: 26 }
+  expect history.average(january, on("2027-01-12"), 30) == Average { hours: 5, days: 27 }
+  expect history.average(january, on("2027-01-31"), 30) == Average { hours: 13, days: 25 }
 }

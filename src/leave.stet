@@ -19,6 +19,44 @@ pub proof fn light_work_on_leave_changes_nothing(
   claim if Standing.of(policy, history, today) returns standing {
     Standing.of(policy, resting, today) returns same and same == standing
   }
+
+  prove every period: Period {
+    every date: Day {
+      judge(policy, history, period, date) == judge(policy, resting, period, date)
+    }
+  } by {
+    light_work_changes_no_average(history, resting, day, period.measured, date, policy.weekly_hours)
+  }
+}
+
+proof fn light_work_changes_no_average(
+  history: History,
+  resting: History,
+  day: Day,
+  span: Span,
+  today: Day,
+  threshold: WeeklyHours,
+) {
+  require is_on_leave(Int(day), history.leaves),
+    worked_on(Int(day), history.shifts) * 7 <= threshold.units
+  require is_permutation(resting.leaves, history.leaves)
+  require is_permutation(resting.shifts, history.shifts.filter(shift => shift.day != day))
+
+  claim history.hours_counted_by(span, today, threshold)
+    == resting.hours_counted_by(span, today, threshold)
+  claim history.days_counted_by(span, today, threshold)
+    == resting.days_counted_by(span, today, threshold)
+
+  past_days_are_known(history, today)
+  past_days_are_known(resting, today)
+  prove every other: Int {
+    worked_on(other, resting.shifts)
+      == if other == Int(day) { 0 } else { worked_on(other, history.shifts) }
+  }
+
+  prove every other: Int {
+    is_on_leave(other, resting.leaves_by(today)) == is_on_leave(other, history.leaves_by(today))
+  }
 }
 
 // With more of the same time counted as protected leave, a driver is offered at least the same
@@ -101,6 +139,9 @@ proof fn leave_keeps_a_period_qualified(
     qualifies(policy, with_leave, period, today)
   }
 
-  prove counted_days(period.measured, with_leave.leaves)
-    <= counted_days(period.measured, history.leaves)
+  surpluses_add_up(period.measured, history.shifts, history.leaves, policy.weekly_hours)
+  surpluses_add_up(period.measured, with_leave.shifts, with_leave.leaves, policy.weekly_hours)
+  prove every day: Int {
+    worked_on(day, history.shifts) == worked_on(day, with_leave.shifts)
+  }
 }

@@ -161,29 +161,45 @@ proof fn earned_days_stay_earned(
     after[i].period == before[i].period
       and if before[i].verdict is :qualified { after[i].verdict is :qualified }
   } by {
-    the_past_is_settled(history, later_history, today, before[i].period.measured)
+    the_past_is_settled(
+      history,
+      later_history,
+      today,
+      before[i].period.measured,
+      policy.weekly_hours,
+    )
   }
 }
 
-proof fn the_past_is_settled(a: History, b: History, today: Day, span: Span) {
+proof fn the_past_is_settled(
+  a: History,
+  b: History,
+  today: Day,
+  span: Span,
+  threshold: WeeklyHours,
+) {
   require have_same_past(a, b, today)
 
   claim if span.last <= today {
-    worked(span, a.shifts) == worked(span, b.shifts)
-      and counted_days(span, a.leaves) == counted_days(span, b.leaves)
+    counted_hours(span, a.shifts, a.leaves, threshold)
+        == counted_hours(span, b.shifts, b.leaves, threshold)
+      and counted_days(span, a.shifts, a.leaves, threshold)
+        == counted_days(span, b.shifts, b.leaves, threshold)
   }
 
-  only_the_past_counts(a, today, span)
-  only_the_past_counts(b, today, span)
+  the_same_is_known(a, b, today)
+  past_days_are_known(a, today)
+  past_days_are_known(b, today)
 }
 
-proof fn only_the_past_counts(history: History, today: Day, span: Span) {
-  claim if span.last <= today {
-    worked(span, history.shifts) == worked(span, history.shifts.filter(shift => shift.day <= today))
+proof fn the_same_is_known(a: History, b: History, today: Day) {
+  require have_same_past(a, b, today)
+
+  claim every day: Int {
+    worked_on(day, a.shifts_by(today)) == worked_on(day, b.shifts_by(today))
   }
 
-  claim if span.last <= today {
-    counted_days(span, history.leaves)
-      == counted_days(span, history.leaves.filter(leave => leave.first <= today))
+  claim every day: Int {
+    is_on_leave(day, a.leaves_by(today)) == is_on_leave(day, b.leaves_by(today))
   }
 }

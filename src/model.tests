@@ -43,7 +43,7 @@ fn random_policy(edit rng: random.Rng) -> Policy {
 }
 
 // Returns one career twice over, as a diary and as shuffled events. Its hours stay near the
-// threshold, and some of its days have two identical shifts.
+// threshold, on leave too, and some of its days have two identical shifts.
 fn random_career(edit rng: random.Rng) -> (List<Entry>, List<Event>) {
   var diary = List.filled(diary_days, Entry {}), events = List<Event>()
   var first = rng.below(60), hours: Hours = 4
@@ -64,7 +64,7 @@ fn random_career(edit rng: random.Rng) -> (List<Entry>, List<Event>) {
         }
       }
 
-      if diary[at].on_leave_since is none or rng.below(50) == 0 {
+      if diary[at].on_leave_since is none or rng.below(5) == 0 {
         diary[at].hours = hours
         if rng.below(10) == 0 {
           half = Shift { day, hours: Hours.units(hours.units / 2) }
@@ -133,8 +133,11 @@ fn model_outcome(policy: Policy, diary: [Entry], period: Period, today: Day) -> 
   var hours: Hours = 0, days = 0
   for day in period.measured.first..=period.measured.last {
     entry = diary.get(Int(day - diary_start)) else Entry {}
-    if day <= today { hours += entry.hours }
-    if not (entry.on_leave_since is some(since) and since <= today) { days += 1 }
+    known_hours: Hours = if day <= today { entry.hours } else { 0 }
+    is_on_leave = entry.on_leave_since is some(since) and since <= today
+    if is_on_leave and known_hours * 7 <= policy.weekly_hours { continue }
+    hours += known_hours
+    days += 1
   }
 
   var needed: Hours = 0

@@ -2,17 +2,39 @@
 // period once it has finished.
 part of standing
 
-// The hundredths of an hour that were worked in a period after `day`.
-pub spec fn Report.worked_after(self, day: Day, period: Period) -> Int {
-  worked(period.measured, @history.shifts.filter(shift => shift.day > day))
+// The hundredths of an hour that were worked in a period after the earlier report, on days outside
+// the leave that had begun by then.
+pub spec fn Report.worked_outside_leave_since(self, earlier: Report, period: Period) -> Int {
+  begun = earlier.history.leaves_by(earlier.today)
+  period.measured.each_day()
+    .sum(day => if day > Int(earlier.today) and not is_on_leave(day, begun) {
+      worked_on(day, @history.shifts)
+    } else {
+      0
+    })
+}
+
+// All of the hundredths that count in a period after the earlier report, even on a long day of
+// leave.
+pub spec fn Report.counted_since(self, earlier: Report, period: Period, policy: Policy) -> Int {
+  period.measured.each_day()
+    .sum(
+      day => if day > Int(earlier.today)
+          and not is_left_out(day, @history.shifts, @history.leaves, policy.weekly_hours) {
+        worked_on(day, @history.shifts)
+      } else {
+        0
+      }
+    )
 }
 
 pub spec fn Report.has_leave_after(self, day: Day, period: Period) -> Bool {
   any leave in @history.leaves { day < leave.first <= period.measured.last }
 }
 
-// A driver who works the hours that they were told, in what's left of the period, is offered its
-// lock. One who works any less falls short, unless new leave has lowered the hours since.
+// A driver who works the hours that they were told, on the period's remaining days outside the
+// leave that had begun, is offered its lock. One who works any less, even with their long days of
+// leave added, falls short, unless new leave has lowered the hours since.
 pub proof fn the_hours_needed_are_right(
   policy: Policy,
   before: Report,
@@ -26,16 +48,16 @@ pub proof fn the_hours_needed_are_right(
   require before.standing.outcomes[at].period.measured.last <= after.today
 
   spec period = before.standing.outcomes[at].period
-  spec more = after.worked_after(before.today, period)
 
   claim at < after.standing.outcomes.size and after.standing.outcomes[at].period == period
-  claim if more >= needed.units {
+  claim if after.worked_outside_leave_since(before, period) >= needed.units {
     after.standing.outcomes[at].verdict is :qualified and every day: Day {
       if day >= after.today and period.locked.has(day) { covers(after.standing.offers, day) }
     }
   }
 
-  claim if more < needed.units and not after.has_leave_after(before.today, period) {
+  claim if after.counted_since(before, period, policy) < needed.units
+      and not after.has_leave_after(before.today, period) {
     after.standing.outcomes[at].verdict is :fell_short
   }
 
@@ -54,40 +76,73 @@ pub proof fn the_hours_needed_are_right(
     )
     prove before.standing.outcomes[at].is_right(policy, before.history, before.today)
     prove after.standing.outcomes[at].is_right(policy, after.history, after.today)
-    enough_then_is_enough_now(policy, before.history, before.today, after, period, needed.units)
-    enough_then_is_enough_now(policy, before.history, before.today, after, period, needed.units - 1)
+    enough_then_is_enough_now(policy, before, after, period, needed.units)
+    too_little_then_is_too_little_now(policy, before, after, period, needed.units - 1)
   }
 }
 
 proof fn enough_then_is_enough_now(
   policy: Policy,
-  history: History,
-  today: Day,
+  before: Report,
   after: Report,
   period: Period,
   hours: Int,
 ) {
-  require have_same_past(history, after.history, today), period.measured.last <= after.today
+  require have_same_past(before.history, after.history, before.today),
+    period.measured.last <= after.today
 
-  spec more = after.worked_after(today, period)
+  spec more = after.worked_outside_leave_since(before, period)
 
-  claim more >= 0
-  claim if more >= hours and is_enough(hours, policy, history, period, today) {
+  claim if more >= hours and is_enough(hours, policy, before.history, period, before.today) {
     qualifies(policy, after.history, period, after.today)
   }
 
+  spec span = period.measured
+  spec threshold = policy.weekly_hours
+  spec known = before.history.shifts_by(before.today)
+  spec begun = before.history.leaves_by(before.today)
+  the_same_is_known(before.history, after.history, before.today)
+  past_days_are_known(after.history, before.today)
+  surpluses_add_up(span, known, begun, threshold)
+  surpluses_add_up(span, after.history.shifts, after.history.leaves, threshold)
+  prove span.each_day()
+      .sum(day => surplus_on(day, after.history.shifts, after.history.leaves, threshold))
+    >= span.each_day().sum(day => surplus_on(day, known, begun, threshold)) + 7 * more
+}
+
+proof fn too_little_then_is_too_little_now(
+  policy: Policy,
+  before: Report,
+  after: Report,
+  period: Period,
+  hours: Int,
+) {
+  require have_same_past(before.history, after.history, before.today)
+
+  spec more = after.counted_since(before, period, policy)
+
+  claim more >= 0
   claim if more <= hours
-      and not is_enough(hours, policy, history, period, today)
-      and not after.has_leave_after(today, period) {
+      and not is_enough(hours, policy, before.history, period, before.today)
+      and not after.has_leave_after(before.today, period) {
     not qualifies(policy, after.history, period, after.today)
   }
 
   spec span = period.measured
-  prove history.worked_by(span, today) == after.history.worked_by(span, today)
-  prove worked(span, after.history.shifts) == after.history.worked_by(span, today) + more
-  prove history.days_counted_by(span, today) == after.history.days_counted_by(span, today)
-  prove counted_days(span, after.history.leaves) <= after.history.days_counted_by(span, today)
-  prove if not after.has_leave_after(today, period) {
-    counted_days(span, after.history.leaves) == after.history.days_counted_by(span, today)
+  spec threshold = policy.weekly_hours
+  spec known = before.history.shifts_by(before.today)
+  spec begun = before.history.leaves_by(before.today)
+  the_same_is_known(before.history, after.history, before.today)
+  past_days_are_known(after.history, before.today)
+  surpluses_add_up(span, known, begun, threshold)
+  surpluses_add_up(span, after.history.shifts, after.history.leaves, threshold)
+  if not after.has_leave_after(before.today, period) {
+    prove every day in span.each_day() {
+      is_on_leave(day, after.history.leaves) == is_on_leave(day, begun)
+    }
+
+    prove span.each_day()
+        .sum(day => surplus_on(day, after.history.shifts, after.history.leaves, threshold))
+      <= span.each_day().sum(day => surplus_on(day, known, begun, threshold)) + 7 * more
   }
 }

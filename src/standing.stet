@@ -1,16 +1,20 @@
 // Decides a driver's standing on a date. This is the library's entry point.
-import ./average { Average, Hours, counted_days, is_on_leave, worked, worked_on }
+import ./average {
+  Average, Hours, WeeklyHours, counted_days, counted_hours, is_left_out, is_on_leave, surplus_on,
+  surpluses_add_up, worked_on,
+}
 import ./calendar { Day, OutsideCalendar, Span, are_apart, covers, merged }
 import ./history {
   Event, History, departs_between, have_same_past, have_same_past_events, is_consistent,
-  is_employed_on, is_fresh_start, only_a_departure_ends_employment, service_goes_on,
-  service_runs_from_the_latest_fresh_start, staying_on_is_no_break, stays_on_after,
+  is_employed_on, is_fresh_start, only_a_departure_ends_employment, past_days_are_known,
+  service_goes_on, service_runs_from_the_latest_fresh_start, staying_on_is_no_break, stays_on_after,
 }
 import ./policy { Period, Policy, added_periods_lock_later, periods_are_only_added }
 
 part lock, needed, waiting, leave, departure
 
-// An open period is still being measured, and takes `needed` more hours to qualify.
+// An open period is still being measured, and takes `needed` more hours to qualify, on days outside
+// the leave that has begun.
 pub type Verdict = qualified | fell_short | open(needed: Hours)
 
 pub data Outcome { period: Period, average: Average, verdict: Verdict }
@@ -25,14 +29,16 @@ pub data Standing {
   outcomes: List<Outcome>,  // The newcomer period, and then the regular ones in order.
 }
 
-// Whether a period has finished by `today`, with enough hours for its days that weren't leave.
+// Whether a period has finished by `today`, with enough hours on its days that aren't left out.
 pub spec fn qualifies(policy: Policy, history: History, period: Period, today: Day) -> Bool {
   period.measured.last <= today
-    and worked(period.measured, history.shifts) * 7
-      >= policy.weekly_hours.units * counted_days(period.measured, history.leaves)
+    and counted_hours(period.measured, history.shifts, history.leaves, policy.weekly_hours) * 7
+      >= policy.weekly_hours.units
+        * counted_days(period.measured, history.shifts, history.leaves, policy.weekly_hours)
 }
 
-// Whether this many more hundredths of an hour would be enough, given the leave that has begun.
+// Whether this many more hundredths of an hour would be enough, on days outside the leave that has
+// begun.
 pub spec fn is_enough(
   more: Int,
   policy: Policy,
@@ -40,13 +46,14 @@ pub spec fn is_enough(
   period: Period,
   today: Day,
 ) -> Bool {
-  (history.worked_by(period.measured, today) + more) * 7
-    >= policy.weekly_hours.units * history.days_counted_by(period.measured, today)
+  (history.hours_counted_by(period.measured, today, policy.weekly_hours) + more) * 7
+    >= policy.weekly_hours.units
+      * history.days_counted_by(period.measured, today, policy.weekly_hours)
 }
 
 internal spec fn Outcome.is_right(self, policy: Policy, history: History, today: Day) -> Bool {
-  @average.hours.units == history.worked_by(@period.measured, today)
-    and @average.days == history.days_counted_by(@period.measured, today)
+  @average.hours.units == history.hours_counted_by(@period.measured, today, policy.weekly_hours)
+    and @average.days == history.days_counted_by(@period.measured, today, policy.weekly_hours)
     and (@verdict is :qualified) == qualifies(policy, history, @period, today)
     and (@verdict is :open(_)) == (today < @period.measured.last)
     and if @verdict is :open(needed) {
@@ -174,7 +181,7 @@ fn replay(policy: Policy, history: History, hired: Day, today: Day) -> List<Outc
 fn judge(policy: Policy, history: History, period: Period, today: Day) -> Outcome {
   claim result.period == period and result.is_right(policy, history, today)
 
-  average = history.average(period.measured, today)
+  average = history.average(period.measured, today, policy.weekly_hours)
   verdict: Verdict = if not period.is_finished(today) {
     :open(average.shortfall(policy.weekly_hours))
   } else if average.meets(policy.weekly_hours) {

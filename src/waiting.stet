@@ -53,7 +53,13 @@ proof fn lost_days_stay_lost(
     after[i].period == before[i].period
       and if before[i].verdict is :fell_short { after[i].verdict is :fell_short }
   } by {
-    the_past_is_settled(history, later_history, today, before[i].period.measured)
+    the_past_is_settled(
+      history,
+      later_history,
+      today,
+      before[i].period.measured,
+      policy.weekly_hours,
+    )
   }
 
   // Today's last period is still open, so its lock begins after `told`, and so do any added ones.
