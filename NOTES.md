@@ -13,6 +13,7 @@ There are none. SPEC.md is a short brief. Where it's silent, the program follows
 7. **I don't fall between periods.** From my first lock on, every day has a period that decides it.
 8. **A day has 24 hours.** No accepted history gives a driver more than that on one date.
 9. **Light work on leave earns nothing.** If I work a seventh of the weekly threshold or less on a day of protected leave, my standing is the same as if I hadn't worked that day.
+10. **More never costs me.** With the same shifts, more protected leave never takes away a day of coverage. With the same leave, more hours never do.
 
 ## Other rules
 - An average is the hours that count over the period's weeks, where a week is seven days that aren't left out.

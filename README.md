@@ -89,7 +89,7 @@ The proofs run from the events that `History.of` is given to the standing that `
 **A standing**
 - A day is left out, with its hours, exactly when it's in protected leave and its shifts come to a seventh of the threshold or less. A period qualifies exactly when it has finished, and the hours of its other days × 7 reach the threshold × the number of those days. Nothing is rounded, and overlapping leave counts once (3, 4).
 - Working a seventh of the threshold or less on a day of leave gives the same standing as not working that day, down to each period's average (9).
-- With the same shifts, more leave never takes away an offered day (3).
+- With the same shifts, more leave never takes away an offered day. With the same leave, more hours on any days never do (3, 10).
 - A driver who hasn't departed is offered exactly the days, from the report's date on, that are in the lock of some period that qualified. So an overlap favors the driver (2).
 - A driver who has departed is offered nothing after their last day, even by a report on that day (5). Their periods are exactly those that had finished by then.
 - "Eligible through" is the end of the current run of earned days. "Not eligible through" is the day before the first lock that has been earned or is still being measured.

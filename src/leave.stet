@@ -1,5 +1,5 @@
-// The proofs that protected leave never costs a driver coverage, and that light work during it
-// earns none.
+// The proofs that neither protected leave nor work ever costs a driver coverage, and that light
+// work during leave earns none.
 part of standing
 
 // A driver who works a seventh of the threshold or less on a day of leave has the same standing,
@@ -76,41 +76,86 @@ pub proof fn leave_never_costs_coverage(
 
   claim standing_with_leave.keeps_coverage_of(standing, today)
 
+  more_never_costs_coverage(policy, today, history, standing, with_leave, standing_with_leave)
+}
+
+// With the same leave, and at least as many hours on every day, a driver is offered at least the
+// same days. So it's safe to work on leave, even for long enough that the day counts.
+pub proof fn hours_never_cost_coverage(
+  policy: Policy,
+  today: Day,
+  history: History,
+  standing: Standing,
+  with_hours: History,
+  standing_with_hours: Standing,
+) {
+  require standing.is_right(policy, history, today),
+    standing_with_hours.is_right(policy, with_hours, today)
+  require with_hours.spells == history.spells, is_permutation(with_hours.leaves, history.leaves)
+  require every day: Int {
+    worked_on(day, with_hours.shifts) >= worked_on(day, history.shifts)
+  }
+
+  claim standing_with_hours.keeps_coverage_of(standing, today)
+
+  more_never_costs_coverage(policy, today, history, standing, with_hours, standing_with_hours)
+}
+
+// Whether `more` has all of the other history's leave, and at least its hours on every day.
+spec fn has_no_less(more: History, history: History) -> Bool {
+  (every leave in history.leaves { more.leaves.has(leave) }) and every day: Int {
+    worked_on(day, more.shifts) >= worked_on(day, history.shifts)
+  }
+}
+
+proof fn more_never_costs_coverage(
+  policy: Policy,
+  today: Day,
+  history: History,
+  standing: Standing,
+  more: History,
+  standing_with_more: Standing,
+) {
+  require standing.is_right(policy, history, today),
+    standing_with_more.is_right(policy, more, today)
+  require more.spells == history.spells, has_no_less(more, history)
+
+  claim standing_with_more.keeps_coverage_of(standing, today)
+
   if history.service_start(today, policy.break_weeks) is some(hired) {
     if history.departed_by(today) is none {
-      leave_keeps_days_earned(
-        policy, hired, today, history, standing.outcomes, with_leave, standing_with_leave.outcomes,
+      more_keeps_days_earned(
+        policy, hired, today, history, standing.outcomes, more, standing_with_more.outcomes,
       )
-      prove standing.follows_outcomes(today) and standing_with_leave.follows_outcomes(today)
+      prove standing.follows_outcomes(today) and standing_with_more.follows_outcomes(today)
     } else if history.departed_by(today) == today {
       prove every before: List<Outcome> {
         every after: List<Outcome> {
           if is_replay(before, policy, history, hired, today)
-              and is_replay(after, policy, with_leave, hired, today)
+              and is_replay(after, policy, more, hired, today)
               and is_earned(finished_of(before), today) {
             is_earned(finished_of(after), today)
           }
         }
       } by {
-        leave_keeps_days_earned(policy, hired, today, history, before, with_leave, after)
+        more_keeps_days_earned(policy, hired, today, history, before, more, after)
       }
     }
   }
 }
 
-proof fn leave_keeps_days_earned(
+proof fn more_keeps_days_earned(
   policy: Policy,
   hired: Day,
   today: Day,
   history: History,
   before: [Outcome],
-  with_leave: History,
+  more: History,
   after: [Outcome],
 ) {
   require is_replay(before, policy, history, hired, today)
-  require is_replay(after, policy, with_leave, hired, today)
-  require is_permutation(with_leave.shifts, history.shifts)
-  require every leave in history.leaves { with_leave.leaves.has(leave) }
+  require is_replay(after, policy, more, hired, today)
+  require has_no_less(more, history)
 
   claim every day: Day {
     if is_earned(before, day) { is_earned(after, day) }
@@ -121,27 +166,26 @@ proof fn leave_keeps_days_earned(
     after[i].period == before[i].period
       and if before[i].verdict is :qualified { after[i].verdict is :qualified }
   } by {
-    leave_keeps_a_period_qualified(policy, history, with_leave, before[i].period, today)
+    more_keeps_a_period_qualified(policy, history, more, before[i].period, today)
   }
 }
 
-proof fn leave_keeps_a_period_qualified(
+proof fn more_keeps_a_period_qualified(
   policy: Policy,
   history: History,
-  with_leave: History,
+  more: History,
   period: Period,
   today: Day,
 ) {
-  require is_permutation(with_leave.shifts, history.shifts)
-  require every leave in history.leaves { with_leave.leaves.has(leave) }
+  require has_no_less(more, history)
 
-  claim if qualifies(policy, history, period, today) {
-    qualifies(policy, with_leave, period, today)
-  }
+  claim if qualifies(policy, history, period, today) { qualifies(policy, more, period, today) }
 
   surpluses_add_up(period.measured, history.shifts, history.leaves, policy.weekly_hours)
-  surpluses_add_up(period.measured, with_leave.shifts, with_leave.leaves, policy.weekly_hours)
-  prove every day: Int {
-    worked_on(day, history.shifts) == worked_on(day, with_leave.shifts)
-  }
+  surpluses_add_up(period.measured, more.shifts, more.leaves, policy.weekly_hours)
+  sum_le(
+    period.measured.each_day(),
+    day => surplus_on(day, history.shifts, history.leaves, policy.weekly_hours),
+    day => surplus_on(day, more.shifts, more.leaves, policy.weekly_hours),
+  )
 }

@@ -62,6 +62,15 @@ test "an hour a day through 46 weeks of leave earns no lock" {
   expect standing_on("2025-07-01", events).status == :not_eligible(on("2025-12-31"))
 }
 
+test "no shift on a day of leave spoils a period that just qualifies" {
+  events = daily("2024-05-10", "2025-05-07", 4.28)
+    + [shift_on("2025-05-08", 6.36), leave_over("2025-05-09", "2025-05-09")]
+  expect standing_on("2025-05-09", events).outcomes[0].average == Average { hours: 1560, days: 364 }
+
+  shift = shift_on("2025-05-09", each(0, 0.01, 4.28, 4.29, 24))
+  expect standing_on("2025-05-09", events + [shift]).outcomes[0].verdict == :qualified
+}
+
 test "the hours needed are just enough" {
   events = daily("2024-05-10", "2025-05-08", 4.25)  // 1,547 hours, of 1,564.2857...
   expect standing_on("2025-05-08", events).outcomes[0].verdict == :open(17.29)
