@@ -33,6 +33,21 @@ expect_rows() {
 expect_rows 500 '^d[0-9]*[02468] +eligible through 2027-12-31 +2027-01-08 to 2027-12-31 +1264.37 '
 expect_rows 500 '^d[0-9]*[13579] +not eligible through 2027-12-31 +- +1264.83 '
 
+# A second export of the same 720,000 shifts stays under 24 hours a day. One long shift more doesn't.
+{ cat history.csv; grep ,shift, history.csv; echo d777,shift,2026-12-20,10.99,; } > doubled.csv
+status=0
+"$PROGRAM" policy.json doubled.csv --on 2025-01-01 > refused 2> err || status=$?
+[ "$status" = 1 ] || { echo "expected to exit with 1 on 24.01 hours, but got $status"; exit 1; }
+[ ! -s refused ] || { echo "expected no roster from a refused history"; exit 1; }
+grep -q 'driver d777: shifts that add up to more than 24 hours, on 2026-12-20$' err
+
+# On leave for all three years, a driver is measured over just the days that they worked.
+awk 'BEGIN {
+  for (driver = 0; driver < 1000; driver++) printf "d%d,protected_leave,2024-01-01,,2026-12-31\n", driver
+}' | cat history.csv - > on_leave.csv
+"$PROGRAM" policy.json on_leave.csv --on 2027-01-08 > out
+expect_rows 1000 '^d[0-9]+ +eligible through 2027-12-31 '
+
 # A roster that was cut short mustn't pass for a whole one.
 if [ -c /dev/full ]; then
   status=0
