@@ -51,6 +51,13 @@ ana,departure,2026-12-18,,
 
 A day of protected leave is left out of an average, along with its hours, if its shifts come to a seventh of `weekly_hours` or less. If they come to more, it counts as an ordinary day. At 30 a week, 4.28 hours are left out, and 4.29 count.
 
+## Limits
+
+- Leave is measured in whole calendar days. Enter an absence as one span, with its weekends and days off, since only the days that are entered are left out.
+- A part-time driver who works a few long days inside a span of leave can still qualify by them.
+- Rows that were exported twice go unnoticed while no day passes 24 hours.
+- "Not eligible through" doesn't promise that the next period is within reach.
+
 ## The library
 
 `Standing.of(policy, History.of(events), day)` gives one driver's status, their offers of coverage, and each period's outcome. It reads no files and no clock. [benefits.stet](benefits.stet) lists the types that a caller gets.
