@@ -90,11 +90,7 @@ fn daily_hours(span: Span, shifts: [Shift]) -> List<Hours> {
   claim every at, hours in result { hours.units == worked_on(Int(span.first) + at, shifts) }
 
   var daily = List.filled(span.days(), Hours(0))
-  for done, shift in shifts {
-    invariant every at, hours in daily {
-      hours.units == worked_on(Int(span.first) + at, shifts[..done])
-    }
-
+  for shift in shifts {
     if span.has(shift.day) { daily[Int(shift.day) - Int(span.first)] += shift.hours }
   }
 

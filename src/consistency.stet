@@ -96,7 +96,6 @@ proof fn what_fits_is_consistent(history: History, done: [Event], next: Event) {
   claim history.fits(next) == is_consistent(done + [next])
 
   spec all = done + [next]
-  prove every event: Event { all.has(event) == (done.has(event) or event == next) }
   if history.spells.last() is some(latest) {
     match latest.departed {
       none => {

@@ -127,7 +127,6 @@ proof fn more_never_costs_coverage(
       more_keeps_days_earned(
         policy, hired, today, history, standing.outcomes, more, standing_with_more.outcomes,
       )
-      prove standing.follows_outcomes(today) and standing_with_more.follows_outcomes(today)
     } else if history.departed_by(today) == today {
       prove every before: List<Outcome> {
         every after: List<Outcome> {
@@ -181,6 +180,7 @@ proof fn more_keeps_a_period_qualified(
 
   claim if qualifies(policy, history, period, today) { qualifies(policy, more, period, today) }
 
+  // Each average is a sum over its days, so the two are compared a day at a time.
   surpluses_add_up(period.measured, history.shifts, history.leaves, policy.weekly_hours)
   surpluses_add_up(period.measured, more.shifts, more.leaves, policy.weekly_hours)
   sum_le(

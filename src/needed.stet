@@ -103,6 +103,8 @@ proof fn enough_then_is_enough_now(
   spec begun = before.history.leaves_by(before.today)
   the_same_is_known(before.history, after.history, before.today)
   past_days_are_known(after.history, before.today)
+
+  // Each average is a sum over its days, so the two are compared a day at a time.
   surpluses_add_up(span, known, begun, threshold)
   surpluses_add_up(span, after.history.shifts, after.history.leaves, threshold)
   prove span.each_day()
@@ -134,13 +136,11 @@ proof fn too_little_then_is_too_little_now(
   spec begun = before.history.leaves_by(before.today)
   the_same_is_known(before.history, after.history, before.today)
   past_days_are_known(after.history, before.today)
+
+  // Each average is a sum over its days, so the two are compared a day at a time.
   surpluses_add_up(span, known, begun, threshold)
   surpluses_add_up(span, after.history.shifts, after.history.leaves, threshold)
   if not after.has_leave_after(before.today, period) {
-    prove every day in span.each_day() {
-      is_on_leave(day, after.history.leaves) == is_on_leave(day, begun)
-    }
-
     prove span.each_day()
         .sum(day => surplus_on(day, after.history.shifts, after.history.leaves, threshold))
       <= span.each_day().sum(day => surplus_on(day, known, begun, threshold)) + 7 * more
