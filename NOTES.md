@@ -14,6 +14,9 @@ There are none. SPEC.md is a short brief. Where it's silent, the program follows
 8. **A day has 24 hours.** No accepted history gives a driver more than that on one date.
 9. **Light work on leave earns nothing.** If I work a seventh of the weekly threshold or less on a day of protected leave, my standing is the same as if I hadn't worked that day.
 10. **More never costs me.** With the same shifts, more protected leave never takes away a day of coverage. With the same leave, more hours never do.
+11. **A statement agrees with the roster.** A day up to `--on` is `covered` exactly when that day's own roster offers it. A later day is `covered` exactly when the roster of `--on` offers it.
+12. **The past stays as stated.** A day up to `--on` keeps its state in every later statement, whatever events begin afterward.
+13. **A day has one state.** It doesn't depend on the range or form that I ask for.
 
 ## Other rules
 - An average is the hours that count over the period's weeks, where a week is seven days that aren't left out.
@@ -36,4 +39,9 @@ There are none. SPEC.md is a short brief. Where it's silent, the program follows
 - One bad row refuses the whole history, whatever its date. So does a hire while employed, or a shift, leave or departure while not employed. That includes leave that runs past a departure.
 - So does a date on which one driver's shifts add up to more than 24.00, even a day of leave. The refusal names that driver's earliest contradiction.
 - Names are compared exactly, apart from spaces around them.
+- A statement knows nothing of a hire or departure after `--on`. So a driver who has left is `departed` from then on, and any other is taken to stay.
+- A driver who's rehired the day after their last has no `departed` day, and their stretch runs on.
+- A statement's range may reach the end of the year 9999. It's refused for a period outside the calendar only when the roster of `--on` is.
+- A wrong range is reported before any file is read.
+- A statement's lines end with LF. A name is printed as it is, even one that a spreadsheet would take for a formula.
 - A policy isn't held to any law's limits, and nobody is hired as full time.
