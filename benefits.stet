@@ -2,6 +2,7 @@
 //
 // `History.of(events)` checks one driver's events, and `Standing.of(policy, history, day)` gives
 // their standing at the end of that day. demo/library.stet is a whole program that uses both.
+// `Timeline.of(policy, history, day)` gives the state of each of their days, as it's known then.
 pub module
 
 import ./src/average
@@ -9,6 +10,7 @@ import ./src/calendar
 import ./src/history
 import ./src/policy
 import ./src/standing
+import ./src/timeline
 
 // Days and hours.
 pub type Day = calendar.Day
@@ -41,7 +43,12 @@ pub type Average = average.Average
 pub type Period = policy.Period
 pub type Kind = policy.Kind
 
-// The failures of `History.of` and `Standing.of`.
+// Their coverage across a range of dates.
+pub type Timeline = timeline.Timeline
+pub type State = timeline.State
+pub type Stretch = timeline.Stretch
+
+// The failures of `History.of`, `Standing.of` and `Timeline.of`.
 pub type Inconsistent = history.Inconsistent
 pub type Conflict = history.Conflict
 pub type OutsideCalendar = calendar.OutsideCalendar

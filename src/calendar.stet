@@ -5,6 +5,8 @@ import time
 // written as 2027-01-31.
 pub type Day = distinct Int where -719_528 <= it <= 2_932_896
 
+pub const calendar_end: Day = 2_932_896  // 9999-12-31
+
 // A date was needed from before the year 0 or after the year 9999.
 pub data OutsideCalendar {}
 
@@ -115,6 +117,13 @@ internal fn Span.rest_from(self, day: Day) -> Span? {
   if @last < day { none } else { Span { first: max(@first, day), last: @last } }
 }
 
+// The days that are in both spans, if there are any.
+internal fn Span.overlap(self, other: Span) -> Span? {
+  first = max(@first, other.first)
+  last = min(@last, other.last)
+  if last < first { none } else { Span { first, last } }
+}
+
 internal spec fn Span.ends_just_before(self, date: MonthDay) -> Bool {
   Day.of(Int(@last) + 1) is some(next) and next.month_day() == date
 }
@@ -151,4 +160,10 @@ pub fn merged(spans: [Span]) -> List<Span> {
   }
 
   joined
+}
+
+// The last day before the next one, after `day`, that enters or leaves these merged spans.
+pub fn steady_through(spans: [Span], day: Day) -> Day {
+  span = spans.first_where(span => day <= span.last) else return calendar_end
+  if span.first <= day { span.last } else { span.first - 1 }
 }

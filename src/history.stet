@@ -183,7 +183,15 @@ internal fn History.service_start(self, today: Day, break_weeks: Weeks) -> Day? 
   @spells.last_where(spell => spell.hired <= today and spell.starts_over(break_weeks))?.hired
 }
 
-fn Spell.starts_over(self, break_weeks: Weeks) -> Bool {
+// The last day, up to `today`, that the driver was employed in the service that began on `start`.
+internal fn History.service_end(self, start: Day, today: Day, break_weeks: Weeks) -> Day {
+  next =
+    @spells.first_where(spell => start < spell.hired <= today and spell.starts_over(break_weeks))
+  until = if next is some(spell) { spell.hired - 1 } else { today }
+  @departed_by(until) else until
+}
+
+internal fn Spell.starts_over(self, break_weeks: Weeks) -> Bool {
   days = @days_away else return true
   days / 7 >= break_weeks
 }

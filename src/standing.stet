@@ -168,7 +168,7 @@ pub fn Standing.of(policy: Policy, history: History, today: Day) -> Standing?
   standing_from(replay(policy, history, hired, today), today)
 }
 
-fn replay(policy: Policy, history: History, hired: Day, today: Day) -> List<Outcome> {
+internal fn replay(policy: Policy, history: History, hired: Day, today: Day) -> List<Outcome> {
   claim if hired <= today and policy.has_room_after(today) { succeeds }
   claim if succeeds { is_replay(result, policy, history, hired, today) }
 
@@ -224,7 +224,7 @@ fn standing_from(take outcomes: List<Outcome>, today: Day) -> Standing {
 }
 
 // The days from `today` on that are in any of these periods' locks.
-fn locked_days(outcomes: [Outcome], today: Day) -> List<Span> {
+internal fn locked_days(outcomes: [Outcome], today: Day) -> List<Span> {
   claim every day: Day {
     covers(result, day)
       == (day >= today and any outcome in outcomes { outcome.period.locked.has(day) })
