@@ -9,9 +9,11 @@ import ./history { Event, History }
 import ./policy { Newcomer, Period, Policy, Regular }
 import ./report
 import ./standing { Outcome, Standing, Status, Verdict }
+import ./timeline { State, Stretch, Timeline }
 
 const diary_start: Day = 19_700  // In December 2023.
 const diary_days = 1100
+const stated_days = 1700  // A statement goes on past the diary's end.
 
 // One day of a driver's career. A diary has one for each day from `diary_start`.
 data Entry {
@@ -239,6 +241,118 @@ test "what a driver is told one day still holds the next" (seed: u64) {
 
     told = status
   }
+}
+
+// The state of each day from `diary_start`, or none if it's before the first known hire. It lays
+// out the periods that haven't begun too.
+fn model_states(policy: Policy, diary: [Entry], today: Day) -> List<State?> {
+  var states = List<State?>(), outcomes = List<Outcome>()
+  var last_employed: Day? = none
+  for day in diary_start..diary_start + Day(stated_days) {
+    entry = diary[Int(min(day, today) - diary_start)]
+    if not entry.is_employed or day > today and entry.is_last_day {
+      states.push(last_employed.map(_ => State.departed))
+      continue
+    }
+
+    if last_employed is not some(last) or Int(day - last) > 7 * policy.break_weeks {
+      outcomes = model_periods(policy, day, diary_start + Day(stated_days))
+        .map(period => model_outcome(policy, diary, period, today))
+    }
+
+    last_employed = day
+    verdicts = verdicts_for(outcomes, day)
+    states.push(
+      if verdicts.has(:qualified) {
+        State.covered
+      } else if verdicts.any(verdict => verdict is :open(_)) {
+        State.undecided
+      } else if verdicts.has(:fell_short) {
+        State.fell_short
+      } else {
+        State.waiting
+      }
+    )
+  }
+
+  states
+}
+
+fn model_state(states: [State?], day: Day) -> State? {
+  if day < diary_start { none } else { states[Int(day - diary_start)] }
+}
+
+fn model_stretches(states: [State?], range: Span) -> List<Stretch> {
+  var stretches = List<Stretch>(), first = range.first
+  for day in range.first..=range.last {
+    if day < range.last and model_state(states, day + 1) == model_state(states, day) { continue }
+    if model_state(states, day) is some(state) {
+      stretches.push(Stretch { days: Span { first, last: day }, state })
+    }
+
+    first = day + 1
+  }
+
+  stretches
+}
+
+// A random day, and the days around each hire and departure.
+fn telling_days(edit rng: random.Rng, events: [Event]) -> List<Day> {
+  var days: List<Day> = [diary_start + Day(rng.below(diary_days))]
+  for event in events {
+    if event is :hire(day) | :departure(day) { days.extend([day - 1, day, day + 1]) }
+  }
+
+  days.filter(day => diary_start <= day < diary_start + Day(diary_days))
+}
+
+// It may begin before the diary does, and is as likely to be short as long.
+fn random_range(edit rng: random.Rng) -> Span {
+  first = diary_start + Day(rng.below(stated_days) - 40)
+  last = first + Day(rng.below(if rng.below(2) == 0 { 40 } else { stated_days }))
+  Span { first, last: min(last, diary_start + Day(stated_days - 1)) }
+}
+
+fn all_stated_days() -> Span {
+  Span { first: diary_start, last: diary_start + Day(stated_days - 1) }
+}
+
+test "a timeline matches the model's" (seed: u64) {
+  var rng = random.new(seed)
+  policy = random_policy(edit rng)
+  (diary, events) = random_career(edit rng)
+  history = History.of(events)
+  for today in telling_days(edit rng, events) {
+    states = model_states(policy, diary, today)
+    timeline = Timeline.of(policy, history, today) else {
+      expect states.all(state => state is none)
+      continue
+    }
+
+    for range in [all_stated_days(), random_range(edit rng), random_range(edit rng)] {
+      expect timeline.stretches(range) == model_stretches(states, range)
+    }
+  }
+}
+
+test "a day is covered exactly when a roster offers it, and a past day keeps its state" (
+  seed: u64,
+) {
+  var rng = random.new(seed)
+  policy = random_policy(edit rng)
+  history = History.of(random_career(edit rng).1)
+  today = diary_start + Day(rng.below(diary_days))
+  timeline = Timeline.of(policy, history, today) else return
+  for stretch in timeline.stretches(all_stated_days()) {
+    for day in [stretch.days.first, stretch.days.last] {
+      standing = Standing.of(policy, history, min(day, today)) else panic("they've been hired")
+      expect (stretch.state is :covered) == standing.offers.any(offer => offer.has(day))
+    }
+  }
+
+  past = Span { first: diary_start, last: today }
+  later = today + Day(rng.below(diary_days))
+  expect Timeline.of(policy, history, later)?.stretches(past) == timeline.stretches(past)
 }
 
 fn csv_row(name: Str, event: Event) -> Text {
