@@ -1,30 +1,55 @@
-// benefits POLICY HISTORY --on DATE [--driver NAME]
+// benefits POLICY HISTORY --on DATE [--driver NAME] [--from FIRST --to LAST]
 //
 // The command that drives the library. No other module reads or writes anything.
 import cli
 import io
 import json
 import system
-import ./calendar { Day, OutsideCalendar }
+import ./calendar { Day, OutsideCalendar, Span }
 import ./fleet { Driver, FleetReader }
 import ./policy { Policy }
 import ./report
+import ./statement
+
+const max_range_days = 3660
 
 // Reports which drivers must be offered coverage, through what date, and the hours that they need
-// to qualify again.
+// to qualify again. With --from and --to, it states their coverage across those dates, as CSV.
 data Options {
   policy: cli.File,   // the periods and thresholds, as JSON
   history: cli.File,  // the hires, shifts, leave and departures, as CSV
   on: Day,            // report as of the end of this day
-  driver: Text?,      // show the periods behind one driver's standing
+  driver: Text?,      // show the periods behind one driver's standing, or limit a statement to them
+  from: Day?,         // the first day of a statement
+  to: Day?,           // the last day of a statement
 }
 
 Options is cli.Cli {
-  policy as "POLICY", history as "HISTORY", on as "--on DATE", driver as "--driver NAME"
+  policy as "POLICY",
+  history as "HISTORY",
+  on as "--on DATE",
+  driver as "--driver NAME",
+  from as "--from FIRST",
+  to as "--to LAST"
 }
 
 // The ways that a run can fail. Each one holds the message for the user.
-type Failure = refused(Text) | read_failed(Text) | write_failed(Text)
+type Failure = refused(Text) | wrong_options(Text) | read_failed(Text) | write_failed(Text)
+
+// The range to print a statement for, or none for the roster.
+fn Options.range(self) -> Span? {
+  if @from is none and @to is none { return none }
+  first = @from else fail Failure.wrong_options("--to needs --from")
+  last = @to else fail Failure.wrong_options("--from needs --to")
+  if last < first { fail Failure.wrong_options("--to is before --from") }
+
+  range = Span { first, last }
+  if range.days() > max_range_days {
+    fail Failure.wrong_options("the range is more than {max_range_days.with_commas()} days")
+  }
+
+  range
+}
 
 fn read_policy(file: cli.File) -> Policy {
   source = io.read(file.path()) catch e { fail Failure.read_failed("{e.unquoted()}") }
@@ -46,19 +71,37 @@ fn read_drivers(file: cli.File) -> List<Driver> {
   }
 }
 
-fn render(policy: Policy, drivers: [Driver], options: Options) -> Text {
-  given = options.driver else return report.roster(policy, drivers, options.on)
+fn named_driver(policy: Policy, drivers: [Driver], given: Str, today: Day) -> Driver {
   name = given.trim()
   named = drivers.first_where(driver => driver.name == name)
     else fail Failure.refused("no driver is named {name}")
-  report.explanation(policy, named, options.on)
-    else fail Failure.refused("{name} hadn't been hired by {options.on}")
+  if named.history.service_start(today, policy.break_weeks) is none {
+    fail Failure.refused("{name} hadn't been hired by {today}")
+  }
+
+  named
+}
+
+fn render(policy: Policy, drivers: [Driver], options: Options, asked: Span?) -> Text {
+  today = options.on
+  named = options.driver.map(given => named_driver(policy, drivers, given, today))
+  match (asked, named) {
+    (none, none) => report.roster(policy, drivers, today)
+    (none, some(driver)) =>
+      report.explanation(policy, driver, today) else panic("the driver has been hired")
+    (some(range), none) => statement.to_csv(policy, drivers, today, range)
+    (some(range), some(driver)) => statement.to_csv(policy, [driver], today, range)
+  }
 }
 
 fn run(options: Options) {
+  range = options.range()
   policy = read_policy(options.policy)
   drivers = read_drivers(options.history)
-  output = render(policy, drivers, options) catch OutsideCalendar(e) { fail Failure.refused("{e}") }
+  output = render(policy, drivers, options, range) catch OutsideCalendar(e) {
+    fail Failure.refused("{e}")
+  }
+
   io.with_stdout(printer => printer(output)) catch e {
     fail Failure.write_failed("the output is incomplete: {e.text()}")
   }
@@ -74,7 +117,7 @@ fn main() -> u8 {
   run(options) catch failure {
     return match failure {
       :refused(message) => report_error(1, message)
-      :read_failed(message) => report_error(2, message)
+      :wrong_options(message) | :read_failed(message) => report_error(2, message)
       :write_failed(message) => report_error(3, message)
     }
   }

@@ -322,3 +322,166 @@ test "a reader that goes away ends the tool with 141" with scenarios {
     expect process.wait_for_exit(1m) == 141
   })
 }
+
+// Ten shifts, on the days from `first` on.
+fn ten_shifts(name: Str, first: Str, hours: Str) -> List<Text> {
+  start = Day.read(first) else panic("a test has a wrong date")
+  List.filled_by(10, at => "{name},shift,{Day(Int(start) + at)},{hours},")
+}
+
+// Runs the tool on a fleet in which ana departs in May, cruz takes a break that's a day too short
+// to start over, dee takes one that's just long enough, eli leaves for good, and fay is hired in
+// April.
+fn with_statement_fleet(scene: fn()) {
+  policy = """
+    \{
+      "weekly_hours": 30,
+      "break_weeks": 4,
+      "regular": \{"measure_from": "2027-01-01", "measure_months": 1, "lock_from": "2027-03-01", "lock_months": 1},
+      "newcomer": \{"measure_from": "hire_day", "measure_months": 1, "wait_months": 0, "lock_months": 2}
+    }
+    """
+  with_tool(() => {
+    write_file("policy.json", policy)
+    write_history(
+      ten_shifts("ana", "2027-01-04", "14.00")
+        + ten_shifts("ana", "2027-03-01", "14.00")
+        + ten_shifts("ana", "2027-04-01", "14.00")
+        + ten_shifts("ben", "2027-02-15", "12.00")
+        + ten_shifts("cruz", "2027-01-04", "14.00")
+        + ten_shifts("dee", "2027-01-04", "14.00")
+        + ten_shifts("dee", "2027-03-15", "14.00")
+        + [
+          "ana,hire,2027-01-01,,",
+          "ana,departure,2027-05-20,,",
+          "ben,hire,2027-01-15,,",
+          "cruz,hire,2027-01-01,,",
+          "cruz,departure,2027-02-10,,",
+          "cruz,hire,2027-03-10,,",
+          "dee,hire,2027-01-01,,",
+          "dee,departure,2027-02-10,,",
+          "dee,hire,2027-03-11,,",
+          `"eli, jr",hire,2027-01-01,,`,
+          `"eli, jr",shift,2027-01-04,10.00,`,
+          `"eli, jr",shift,2027-01-05,10.00,`,
+          `"eli, jr",shift,2027-01-06,10.00,`,
+          `"eli, jr",protected_leave,2027-01-08,,2027-01-31`,
+          `"eli, jr",departure,2027-03-31,,`,
+          "fay,hire,2027-04-11,,",
+        ]
+    )
+    scene()
+  })
+}
+
+const in_april = "policy.json history.csv --on 2027-04-10"
+
+fn printed(lines: Str) -> CommandResult { CommandResult { stdout: "{lines}\n" } }
+
+test "a statement's stretches" with scenarios {
+  stretches = """
+    driver,from,through,state
+    ana,2027-01-01,2027-01-31,waiting
+    ana,2027-02-01,2027-03-31,covered
+    ana,2027-04-01,2027-04-30,fell_short
+    ana,2027-05-01,2027-05-31,covered
+    ana,2027-06-01,2027-07-31,undecided
+    ben,2027-01-15,2027-02-28,waiting
+    ben,2027-03-01,2027-03-31,fell_short
+    ben,2027-04-01,2027-04-30,covered
+    ben,2027-05-01,2027-05-31,fell_short
+    ben,2027-06-01,2027-07-31,undecided
+    cruz,2027-01-01,2027-01-31,waiting
+    cruz,2027-02-01,2027-02-10,covered
+    cruz,2027-02-11,2027-03-09,departed
+    cruz,2027-03-10,2027-03-31,covered
+    cruz,2027-04-01,2027-05-31,fell_short
+    cruz,2027-06-01,2027-07-31,undecided
+    dee,2027-01-01,2027-01-31,waiting
+    dee,2027-02-01,2027-02-10,covered
+    dee,2027-02-11,2027-03-10,departed
+    dee,2027-03-11,2027-04-30,waiting
+    dee,2027-05-01,2027-06-30,covered
+    dee,2027-07-01,2027-07-31,undecided
+    "eli, jr",2027-01-01,2027-01-31,waiting
+    "eli, jr",2027-02-01,2027-03-31,covered
+    "eli, jr",2027-04-01,2027-07-31,departed
+    """
+  with_statement_fleet(() => {
+    expect run_command("{in_april} --from 2027-01-01 --to 2027-07-31") == printed(stretches)
+  })
+}
+
+test "one driver's stretches know nothing of a later rehire" with scenarios {
+  stretches = """
+    driver,from,through,state
+    cruz,2027-02-05,2027-02-10,covered
+    cruz,2027-02-11,2027-04-15,departed
+    """
+  with_statement_fleet(() => {
+    expect run_command(
+      "policy.json history.csv --on 2027-03-09 --from 2027-02-05 --to 2027-04-15 --driver cruz"
+    ) == printed(stretches)
+  })
+}
+
+test "a last day is employed, and a driver who's employed on no day has no stretches"
+    with scenarios {
+  stretches = """
+    driver,from,through,state
+    ana,2027-05-20,2027-05-20,covered
+    ana,2027-05-21,2027-05-21,departed
+    ben,2027-05-20,2027-05-21,fell_short
+    cruz,2027-05-20,2027-05-21,fell_short
+    dee,2027-05-20,2027-05-21,covered
+    fay,2027-05-20,2027-05-21,waiting
+    """
+  with_statement_fleet(() => {
+    expect run_command("policy.json history.csv --on 2027-05-20 --from 2027-05-20 --to 2027-05-21")
+      == printed(stretches)
+    expect run_command("{in_april} --from 2026-12-31 --to 2026-12-31")
+      == printed("driver,from,through,state")
+  })
+}
+
+test "a statement quotes a name only where CSV needs it" with scenarios {
+  with_tool(() => {
+    name = each("Zoë O'Neil", "=1+1", "-", `"a ""b"""`, "\"a\nb\"")
+    write_history(["{name},hire,2027-02-01,,"])
+    expect run_command("{demo} --from 2027-02-01 --to 2027-02-01")
+      == printed("driver,from,through,state\n{name},2027-02-01,2027-02-01,waiting")
+  })
+}
+
+test "a statement refuses the same names as the roster" with scenarios {
+  with_statement_fleet(() => {
+    statement = "{in_april} --from 2027-04-01 --to 2027-04-30"
+    expect run_command("{statement} --driver zoe") == failure(1, "no driver is named zoe")
+    expect run_command("{statement} --driver fay")
+      == failure(1, "fay hadn't been hired by 2027-04-10")
+    expect run_command("{statement} --driver ' ben '") == run_command("{statement} --driver ben")
+  })
+}
+
+test "a wrong range exits with 2, before any file is read" with scenarios {
+  with_tool(() => {
+    start = each(demo, "x y --on 2027-02-10")
+    expect run_command("{start} --from 2027-01-01") == failure(2, "--from needs --to")
+    expect run_command("{start} --to 2027-01-01") == failure(2, "--to needs --from")
+    expect run_command("{start} --from 2027-01-02 --to 2027-01-01")
+      == failure(2, "--to is before --from")
+    expect run_command("{start} --from 2027-01-01 --to 2037-01-08")
+      == failure(2, "the range is more than 3,660 days")
+  })
+}
+
+test "a range may have 3,660 days, or end with the calendar" with scenarios {
+  with_statement_fleet(() => {
+    expect run_command("{in_april} --from 2027-01-01 --to 2037-01-07 --driver ben").stdout
+      .ends_with("\nben,2027-06-01,2037-01-07,undecided\n")
+    expect run_command("{in_april} --from 9999-12-01 --to 9999-12-31 --driver ben")
+      == printed("driver,from,through,state\nben,9999-12-01,9999-12-31,undecided")
+    expect run_command("policy.json history.csv --on 9999-12-31 --from 2027-01-01 --to 2027-01-31")
+      == failure(1, "a period would fall outside the years 0 to 9999")
+  })
+}

@@ -97,3 +97,8 @@ fn Locks.steady_through(self, day: Day) -> Day {
 pub fn Timeline.stretches(self, range: Span) -> List<Stretch> {
   @runs.filter_map(run => Stretch { days: try run.days.overlap(range), state: run.state })
 }
+
+// Whether the driver is employed on any of these days.
+pub fn Timeline.is_employed_during(self, range: Span) -> Bool {
+  @stretches(range).any(stretch => stretch.state is not :departed)
+}
