@@ -47,6 +47,7 @@ pub type Kind = policy.Kind
 pub type Timeline = timeline.Timeline
 pub type State = timeline.State
 pub type Stretch = timeline.Stretch
+pub type Change = timeline.Change
 
 // The failures of `History.of`, `Standing.of` and `Timeline.of`.
 pub type Inconsistent = history.Inconsistent

@@ -1,4 +1,4 @@
-// benefits POLICY HISTORY --on DATE [--driver NAME] [--from FIRST --to LAST]
+// benefits POLICY HISTORY --on DATE [--driver NAME] [--from FIRST --to LAST [--changes]]
 //
 // The command that drives the library. No other module reads or writes anything.
 import cli
@@ -9,7 +9,7 @@ import ./calendar { Day, OutsideCalendar, Span }
 import ./fleet { Driver, FleetReader }
 import ./policy { Policy }
 import ./report
-import ./statement
+import ./statement { Form, Request }
 
 const max_range_days = 3660
 
@@ -22,6 +22,7 @@ data Options {
   driver: Text?,      // show the periods behind one driver's standing, or limit a statement to them
   from: Day?,         // the first day of a statement
   to: Day?,           // the last day of a statement
+  changes: Bool,      // state just the days on which coverage starts or stops
 }
 
 Options is cli.Cli {
@@ -36,9 +37,14 @@ Options is cli.Cli {
 // The ways that a run can fail. Each one holds the message for the user.
 type Failure = refused(Text) | wrong_options(Text) | read_failed(Text) | write_failed(Text)
 
-// The range to print a statement for, or none for the roster.
-fn Options.range(self) -> Span? {
-  if @from is none and @to is none { return none }
+// The statement to print, or none for the roster.
+fn Options.request(self) -> Request? {
+  form: Form = if @changes { :changes } else { :stretches }
+  if @from is none and @to is none {
+    if form is :stretches { return none }
+    fail Failure.wrong_options("--{form.name} needs --from and --to")
+  }
+
   first = @from else fail Failure.wrong_options("--to needs --from")
   last = @to else fail Failure.wrong_options("--from needs --to")
   if last < first { fail Failure.wrong_options("--to is before --from") }
@@ -48,7 +54,7 @@ fn Options.range(self) -> Span? {
     fail Failure.wrong_options("the range is more than {max_range_days.with_commas()} days")
   }
 
-  range
+  Request { range, form }
 }
 
 fn read_policy(file: cli.File) -> Policy {
@@ -82,23 +88,23 @@ fn named_driver(policy: Policy, drivers: [Driver], given: Str, today: Day) -> Dr
   named
 }
 
-fn render(policy: Policy, drivers: [Driver], options: Options, asked: Span?) -> Text {
+fn render(policy: Policy, drivers: [Driver], options: Options, asked: Request?) -> Text {
   today = options.on
   named = options.driver.map(given => named_driver(policy, drivers, given, today))
   match (asked, named) {
     (none, none) => report.roster(policy, drivers, today)
     (none, some(driver)) =>
       report.explanation(policy, driver, today) else panic("the driver has been hired")
-    (some(range), none) => statement.to_csv(policy, drivers, today, range)
-    (some(range), some(driver)) => statement.to_csv(policy, [driver], today, range)
+    (some(request), none) => statement.to_csv(policy, drivers, today, request)
+    (some(request), some(driver)) => statement.to_csv(policy, [driver], today, request)
   }
 }
 
 fn run(options: Options) {
-  range = options.range()
+  request = options.request()
   policy = read_policy(options.policy)
   drivers = read_drivers(options.history)
-  output = render(policy, drivers, options, range) catch OutsideCalendar(e) {
+  output = render(policy, drivers, options, request) catch OutsideCalendar(e) {
     fail Failure.refused("{e}")
   }
 

@@ -485,3 +485,30 @@ test "a range may have 3,660 days, or end with the calendar" with scenarios {
       == failure(1, "a period would fall outside the years 0 to 9999")
   })
 }
+
+test "a statement's changes include a stop on the range's first day" with scenarios {
+  changes = """
+    driver,date,was,now
+    ana,2027-04-01,covered,fell_short
+    ana,2027-05-01,fell_short,covered
+    ana,2027-06-01,covered,undecided
+    ben,2027-04-01,fell_short,covered
+    ben,2027-05-01,covered,fell_short
+    cruz,2027-04-01,covered,fell_short
+    dee,2027-05-01,waiting,covered
+    "eli, jr",2027-04-01,covered,departed
+    """
+  with_statement_fleet(() => {
+    expect run_command("{in_april} --from 2027-04-01 --to 2027-06-30 --changes") == printed(changes)
+    expect run_command("{in_april} --from 2027-04-01 --to 2027-04-30 --changes --driver ben")
+      == printed("driver,date,was,now\nben,2027-04-01,fell_short,covered")
+    expect run_command("{in_april} --from 0000-01-01 --to 0000-01-01 --changes")
+      == printed("driver,date,was,now")
+  })
+}
+
+test "--changes needs a range" with scenarios {
+  with_tool(() => {
+    expect run_command("{demo} --changes") == failure(2, "--changes needs --from and --to")
+  })
+}

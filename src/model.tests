@@ -9,7 +9,7 @@ import ./history { Event, History }
 import ./policy { Newcomer, Period, Policy, Regular }
 import ./report
 import ./standing { Outcome, Standing, Status, Verdict }
-import ./timeline { State, Stretch, Timeline }
+import ./timeline { Change, State, Stretch, Timeline }
 
 const diary_start: Day = 19_700  // In December 2023.
 const diary_days = 1100
@@ -296,6 +296,18 @@ fn model_stretches(states: [State?], range: Span) -> List<Stretch> {
   stretches
 }
 
+fn model_changes(states: [State?], range: Span) -> List<Change> {
+  var changes = List<Change>()
+  for day in range.first..=range.last {
+    (before, after) = (model_state(states, day - 1), model_state(states, day))
+    if (before == :covered) == (after == :covered) { continue }
+    (some(was), some(now)) = (before, after) else panic("nobody is covered on their first day")
+    changes.push(Change { day, was, now })
+  }
+
+  changes
+}
+
 // A random day, and the days around each hire and departure.
 fn telling_days(edit rng: random.Rng, events: [Event]) -> List<Day> {
   var days: List<Day> = [diary_start + Day(rng.below(diary_days))]
@@ -331,6 +343,7 @@ test "a timeline matches the model's" (seed: u64) {
 
     for range in [all_stated_days(), random_range(edit rng), random_range(edit rng)] {
       expect timeline.stretches(range) == model_stretches(states, range)
+      expect timeline.changes(range) == model_changes(states, range)
     }
   }
 }

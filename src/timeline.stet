@@ -14,6 +14,9 @@ pub type State =
 
 pub data Stretch { days: Span, state: State }
 
+// A day on which coverage starts or stops. `was` is the state of the day before.
+pub data Change { day: Day, was: State, now: State }
+
 // Every day from a driver's first hire to the calendar's end, in the longest runs of one state.
 // It's built without a range, so that no day's state can depend on one.
 pub type Timeline { runs: List<Stretch> = [] }
@@ -101,4 +104,18 @@ pub fn Timeline.stretches(self, range: Span) -> List<Stretch> {
 // Whether the driver is employed on any of these days.
 pub fn Timeline.is_employed_during(self, range: Span) -> Bool {
   @stretches(range).any(stretch => stretch.state is not :departed)
+}
+
+// The range's days on which the driver enters or leaves `covered`, earliest first. The day before
+// one may be outside the range.
+pub fn Timeline.changes(self, range: Span) -> List<Change> {
+  var changes = List<Change>()
+  for at in 1..@runs.size {
+    change = Change { day: @runs[at].days.first, was: @runs[at - 1].state, now: @runs[at].state }
+    if range.has(change.day) and (change.was is :covered or change.now is :covered) {
+      changes.push(change)
+    }
+  }
+
+  changes
 }

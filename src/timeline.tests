@@ -71,3 +71,16 @@ test "stretches are cut to the range, which may reach the calendar's end" {
   expect timeline.stretches(span("9999-01-01", "9999-12-31"))
     == [Stretch { days: span("9999-01-01", "9999-12-31"), state: :undecided }]
 }
+
+test "a change is dated on its first new day, which may be either end of the range" {
+  timeline = timeline_on("2025-09-01", first_year() + [departure("2025-08-20")])
+  expect timeline.changes(span("2025-07-01", "2025-08-21")) == [
+    Change { day: on("2025-07-01"), was: :waiting, now: :covered },
+    Change { day: on("2025-08-21"), was: :covered, now: :departed },
+  ]
+  expect timeline.changes(span("2025-07-02", "2025-08-20")).is_empty()
+}
+
+test "a driver who's never covered has no changes" {
+  expect timeline_on("2026-03-01", []).changes(span("0000-01-01", "9999-12-31")).is_empty()
+}
