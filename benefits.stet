@@ -48,6 +48,8 @@ pub type Timeline = timeline.Timeline
 pub type State = timeline.State
 pub type Stretch = timeline.Stretch
 pub type Change = timeline.Change
+pub type Month = timeline.Month
+pub type Coverage = timeline.Coverage
 
 // The failures of `History.of`, `Standing.of` and `Timeline.of`.
 pub type Inconsistent = history.Inconsistent

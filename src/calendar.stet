@@ -124,6 +124,19 @@ internal fn Span.overlap(self, other: Span) -> Span? {
   if last < first { none } else { Span { first, last } }
 }
 
+// The calendar months that this span has any days of, in order.
+internal fn Span.months(self) -> List<time.YearMonth> {
+  @first.date().year_month().through(@last.date().year_month())
+}
+
+internal fn Span.of_month(month: time.YearMonth) -> Span {
+  Span { first: Day.from_date(month.first_day()), last: Day.from_date(month.last_day()) }
+}
+
+internal fn Span.is_whole_months(self) -> Bool {
+  @first.date().day == 1 and @last.date() == @last.date().year_month().last_day()
+}
+
 internal spec fn Span.ends_just_before(self, date: MonthDay) -> Bool {
   Day.of(Int(@last) + 1) is some(next) and next.month_day() == date
 }

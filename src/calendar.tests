@@ -38,3 +38,9 @@ test "spans are merged if they touch or overlap, and not across a day's gap" {
   ]
   expect merged(spans) == [span("2027-01-01", "2027-01-31"), span("2027-02-02", "2027-02-03")]
 }
+
+test "whole months run from a first day to a last, even in a leap year or at the calendar's end" {
+  expect span("2027-02-01", each("2027-02-28", "2028-02-29", "9999-12-31")).is_whole_months()
+  expect not span("2027-02-01", each("2027-02-01", "2027-03-30", "2028-02-28")).is_whole_months()
+  expect not span(each("2027-01-31", "2027-02-02"), "2027-02-28").is_whole_months()
+}

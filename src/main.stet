@@ -1,4 +1,4 @@
-// benefits POLICY HISTORY --on DATE [--driver NAME] [--from FIRST --to LAST [--changes]]
+// benefits POLICY HISTORY --on DATE [--driver NAME] [--from FIRST --to LAST [--changes | --months]]
 //
 // The command that drives the library. No other module reads or writes anything.
 import cli
@@ -23,6 +23,7 @@ data Options {
   from: Day?,         // the first day of a statement
   to: Day?,           // the last day of a statement
   changes: Bool,      // state just the days on which coverage starts or stops
+  months: Bool,       // state each calendar month's coverage
 }
 
 Options is cli.Cli {
@@ -39,7 +40,13 @@ type Failure = refused(Text) | wrong_options(Text) | read_failed(Text) | write_f
 
 // The statement to print, or none for the roster.
 fn Options.request(self) -> Request? {
-  form: Form = if @changes { :changes } else { :stretches }
+  form: Form = match (@changes, @months) {
+    (false, false) => :stretches
+    (true, false) => :changes
+    (false, true) => :months
+    (true, true) => fail Failure.wrong_options("--changes and --months can't be used together")
+  }
+
   if @from is none and @to is none {
     if form is :stretches { return none }
     fail Failure.wrong_options("--{form.name} needs --from and --to")
@@ -52,6 +59,10 @@ fn Options.request(self) -> Request? {
   range = Span { first, last }
   if range.days() > max_range_days {
     fail Failure.wrong_options("the range is more than {max_range_days.with_commas()} days")
+  }
+
+  if form is :months and not range.is_whole_months() {
+    fail Failure.wrong_options("--months needs a range from a month's first day to a month's last")
   }
 
   Request { range, form }

@@ -512,3 +512,32 @@ test "--changes needs a range" with scenarios {
     expect run_command("{demo} --changes") == failure(2, "--changes needs --from and --to")
   })
 }
+
+test "a statement's months" with scenarios {
+  months = """
+    driver,2026-12,2027-01,2027-02,2027-03,2027-04,2027-05,2027-06,2027-07
+    ana,,none,full,full,none,full,undecided,undecided
+    ben,,none,none,none,full,none,undecided,undecided
+    cruz,,none,part,part,none,none,undecided,undecided
+    dee,,none,part,none,none,full,full,undecided
+    "eli, jr",,none,full,full,,,,
+    """
+  with_statement_fleet(() => {
+    expect run_command("{in_april} --from 2026-12-01 --to 2027-07-31 --months") == printed(months)
+    expect run_command("{in_april} --from 2027-04-01 --to 2027-04-30 --months --driver 'eli, jr'")
+      == printed("driver,2027-04")
+    expect run_command("{in_april} --from 9999-12-01 --to 9999-12-31 --months --driver ben")
+      == printed("driver,9999-12\nben,undecided")
+  })
+}
+
+test "--months needs whole months, and can't go with --changes" with scenarios {
+  with_tool(() => {
+    expect run_command("{demo} --months") == failure(2, "--months needs --from and --to")
+    expect run_command("{demo} --from 2027-01-01 --to 2027-04-30 --months --changes")
+      == failure(2, "--changes and --months can't be used together")
+    range = each("--from 2027-01-01 --to 2027-04-29", "--from 2027-01-02 --to 2027-04-30")
+    expect run_command("{demo} {range} --months")
+      == failure(2, "--months needs a range from a month's first day to a month's last")
+  })
+}

@@ -9,11 +9,11 @@ import ./history { Event, History }
 import ./policy { Newcomer, Period, Policy, Regular }
 import ./report
 import ./standing { Outcome, Standing, Status, Verdict }
-import ./timeline { Change, State, Stretch, Timeline }
+import ./timeline { Change, Coverage, Month, State, Stretch, Timeline }
 
 const diary_start: Day = 19_700  // In December 2023.
 const diary_days = 1100
-const stated_days = 1700  // A statement goes on past the diary's end.
+const stated_days = 1728  // A statement goes on past the diary's end, through August 2028.
 
 // One day of a driver's career. A diary has one for each day from `diary_start`.
 data Entry {
@@ -308,6 +308,31 @@ fn model_changes(states: [State?], range: Span) -> List<Change> {
   changes
 }
 
+fn model_months(states: [State?], range: Span) -> List<Month> {
+  var months = List<Month>(), first = range.first
+  while time.Date.from_day_number(Int(first)).day != 1 { first -= 1 }
+  while first <= range.last {
+    next = next_first(first + 1)
+    days = List.filled_by(Int(next - first), at => model_state(states, first + Day(at)))
+    coverage: Coverage = if days.any(state => state == :undecided) {
+      :undecided
+    } else if days.all(state => state == :covered) {
+      :full
+    } else if days.any(state => state == :covered) {
+      :partial
+    } else if days.any(state => state is not none and state != :departed) {
+      :uncovered
+    } else {
+      :not_employed
+    }
+
+    months.push(Month { month: time.Date.from_day_number(Int(first)).year_month(), coverage })
+    first = next
+  }
+
+  months
+}
+
 // A random day, and the days around each hire and departure.
 fn telling_days(edit rng: random.Rng, events: [Event]) -> List<Day> {
   var days: List<Day> = [diary_start + Day(rng.below(diary_days))]
@@ -344,6 +369,7 @@ test "a timeline matches the model's" (seed: u64) {
     for range in [all_stated_days(), random_range(edit rng), random_range(edit rng)] {
       expect timeline.stretches(range) == model_stretches(states, range)
       expect timeline.changes(range) == model_changes(states, range)
+      expect timeline.months(range) == model_months(states, range)
     }
   }
 }

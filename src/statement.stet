@@ -3,9 +3,9 @@ import csv
 import ./calendar { Day, Span }
 import ./fleet { Driver }
 import ./policy { Policy }
-import ./timeline { Timeline }
+import ./timeline { Coverage, Timeline }
 
-pub type Form = stretches | changes
+pub type Form = stretches | changes | months
 
 pub data Request { range: Span, form: Form }
 
@@ -18,6 +18,7 @@ pub fn to_csv(policy: Policy, drivers: [Driver], today: Day, request: Request) -
     match request.form {
       :stretches => write_stretches(edit out, driver.name, timeline, request.range)
       :changes => write_changes(edit out, driver.name, timeline, request.range)
+      :months => write_months(edit out, driver.name, timeline, request.range)
     }
   }
 
@@ -28,6 +29,7 @@ fn header(request: Request) -> List<Text> {
   match request.form {
     :stretches => ["driver", "from", "through", "state"]
     :changes => ["driver", "date", "was", "now"]
+    :months => ["driver"] + request.range.months().map(month => "{month}")
   }
 }
 
@@ -44,4 +46,19 @@ fn write_changes(edit out: csv.Writer, name: Text, timeline: Timeline, range: Sp
   for change in timeline.changes(range) {
     out.write_row([name, "{change.day}", change.was.name, change.now.name])
   }
+}
+
+fn write_months(edit out: csv.Writer, name: Text, timeline: Timeline, range: Span) {
+  if not timeline.is_employed_during(range) { return }
+  out.write_cell(name)
+  for month in timeline.months(range) { out.write_cell(month_cell(month.coverage)) }
+  out.end_row()
+}
+
+table month_cell(coverage: Coverage) -> Str {
+  :undecided    => "undecided"
+  :full         => "full"
+  :partial      => "part"
+  :uncovered    => "none"
+  :not_employed => ""
 }

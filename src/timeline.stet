@@ -1,4 +1,5 @@
 // Gives each of a driver's days a state, and reads any range of dates from those.
+import time
 import ./calendar { Day, OutsideCalendar, Span, calendar_end, merged, steady_through }
 import ./history { History }
 import ./policy { Policy }
@@ -16,6 +17,16 @@ pub data Stretch { days: Span, state: State }
 
 // A day on which coverage starts or stops. `was` is the state of the day before.
 pub data Change { day: Day, was: State, now: State }
+
+// A calendar month has the first of these that fits.
+pub type Coverage =
+  | undecided  // Some day is undecided.
+  | full       // Every day is covered.
+  | partial    // Some day is covered.
+  | uncovered  // The driver is employed on some day.
+  | not_employed
+
+pub data Month { month: time.YearMonth, coverage: Coverage }
 
 // Every day from a driver's first hire to the calendar's end, in the longest runs of one state.
 // It's built without a range, so that no day's state can depend on one.
@@ -118,4 +129,19 @@ pub fn Timeline.changes(self, range: Span) -> List<Change> {
   }
 
   changes
+}
+
+// Each calendar month that the range has any days of, in order. A month is judged on all of its
+// days, even those outside the range.
+pub fn Timeline.months(self, range: Span) -> List<Month> {
+  range.months().map(month => Month { month, coverage: @coverage_of(Span.of_month(month)) })
+}
+
+fn Timeline.coverage_of(self, days: Span) -> Coverage {
+  stretches = @stretches(days)
+  if stretches.any(stretch => stretch.state is :undecided) { return :undecided }
+  if stretches.has(Stretch { days, state: :covered }) { return :full }
+  if stretches.any(stretch => stretch.state is :covered) { return :partial }
+  if stretches.any(stretch => stretch.state is not :departed) { return :uncovered }
+  :not_employed
 }

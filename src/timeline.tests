@@ -4,6 +4,7 @@
 //   regular   measured 2025-10-15 to 2026-10-14  locked for 2027
 import ./helpers { daily, departure, hire, on, span, yearly }
 import ./history { Event }
+import ./policy { Regular }
 
 fn timeline_on(today: Text, take events: List<Event>) -> Timeline {
   events.push(hire("2024-05-10"))
@@ -83,4 +84,28 @@ test "a change is dated on its first new day, which may be either end of the ran
 
 test "a driver who's never covered has no changes" {
   expect timeline_on("2026-03-01", []).changes(span("0000-01-01", "9999-12-31")).is_empty()
+}
+
+fn month_names(timeline: Timeline, first: Text, last: Text) -> List<Text> {
+  timeline.months(span(first, last)).map(month => "{month.month} {month.coverage.name}")
+}
+
+test "a month is judged on all of its days, whichever of them the range has" {
+  timeline = timeline_on("2025-09-01", first_year() + [departure("2025-08-30")])
+  expect month_names(timeline, "2025-06-30", "2025-09-01")
+    == ["2025-06 uncovered", "2025-07 full", "2025-08 partial", "2025-09 not_employed"]
+  expect month_names(timeline, "2025-08-01", "2025-08-30") == ["2025-08 partial"]
+  expect month_names(timeline, "2024-04-01", "2024-05-01")
+    == ["2024-04 not_employed", "2024-05 uncovered"]
+}
+
+test "one undecided day makes its month undecided, though the others are covered" {
+  policy = Policy {
+    ..yearly(),
+    regular: Regular { ..yearly().regular, lock_from: on("2027-01-31") },
+  }
+
+  history = History.of(daily("2024-10-15", "2025-10-14", 5) + [hire("2024-05-10")])
+  timeline = Timeline.of(policy, history, on("2026-02-01")) else panic("the driver has been hired")
+  expect month_names(timeline, "2026-12-01", "2027-01-31") == ["2026-12 full", "2027-01 undecided"]
 }

@@ -1,6 +1,7 @@
 // These tests see the library as another project does, through benefits.stet alone.
 import benefits {
-  Day, Event, History, Inconsistent, OutsideCalendar, Policy, Shift, Span, Standing,
+  Change, Day, Event, History, Inconsistent, OutsideCalendar, Policy, Shift, Span, Standing,
+  Stretch, Timeline,
 }
 import json
 
@@ -29,6 +30,26 @@ test "a caller can give every kind of event, and read all of a standing" {
   expect standing.outcomes[0].average.weekly() == 31.5
 }
 
+test "a caller can read a driver's stretches, changes and months" {
+  var events: List<Event> = [:hire(on("2027-01-01")), :departure(on("2027-03-15"))]
+  for day in on("2027-01-01")..=on("2027-01-31") { events.push(:shift(Shift { day, hours: 4.5 })) }
+
+  timeline = Timeline.of(demo_policy(), History.of(events), on("2027-04-15"))
+    else panic("the driver has been hired")
+  range = Span { first: on("2027-02-01"), last: on("2027-04-30") }
+  expect timeline.is_employed_during(range)
+  expect timeline.stretches(range) == [
+    Stretch { days: Span { first: range.first, last: on("2027-03-15") }, state: :covered },
+    Stretch { days: Span { first: on("2027-03-16"), last: range.last }, state: :departed },
+  ]
+  expect timeline.changes(range) == [
+    Change { day: on("2027-02-01"), was: :waiting, now: :covered },
+    Change { day: on("2027-03-16"), was: :covered, now: :departed },
+  ]
+  expect timeline.months(range).map(month => month.coverage) == [:full, :partial, :not_employed]
+  expect "{timeline.months(range)[0].month}" == "2027-02"
+}
+
 test "a caller can tell why a call failed" {
   expect History.of([:departure(on("2027-01-04"))]) fails Inconsistent {
     conflict: :stray_departure,
@@ -37,4 +58,5 @@ test "a caller can tell why a call failed" {
 
   late = on("9999-12-31")
   expect Standing.of(demo_policy(), History.of([:hire(late)]), late) fails OutsideCalendar {}
+  expect Timeline.of(demo_policy(), History.of([:hire(late)]), late) fails OutsideCalendar {}
 }
