@@ -20,11 +20,14 @@ pub data Spell {
 
 pub type History {
   pub readonly spells: List<Spell> = [],  // Earliest first.
-  pub readonly shifts: List<Shift> = [],
+  pub readonly shifts: List<Shift> = [],  // Earliest first.
   pub readonly leaves: List<Span> = [],
 }
   claim are_in_order(@spells)
   claim fit_their_days(@shifts)
+  claim every j in 0..@shifts.size {
+    every i in 0..j { @shifts[i].day <= @shifts[j].day }
+  }
 
 // Each spell ends before the next begins, and knows how many days lie between the two.
 spec fn are_in_order(spells: [Spell]) -> Bool {
@@ -215,10 +218,22 @@ internal fn History.average(self, span: Span, today: Day, threshold: WeeklyHours
     result.days == counted_days(span, @shifts, @leaves, threshold)
   }
 
-  shifts = @shifts.filter(shift => shift.day <= today)
-  leaves = @leaves.filter(leave => leave.first <= today)
+  shifts = @shifts_between(span.first, min(span.last, today))
+  leaves =
+    @leaves.filter(leave => leave.first <= min(span.last, today) and span.first <= leave.last)
   proof past_days_are_known(self, today)
   Average.over(span, shifts, leaves, threshold)
+}
+
+// It searches for them, so that the cost of a period doesn't grow with the driver's whole career.
+fn History.shifts_between(self, first: Day, last: Day) -> [Shift] {
+  claim every day: Int {
+    worked_on(day, result)
+      == if Int(first) <= day <= Int(last) { worked_on(day, @shifts) } else { 0 }
+  }
+
+  rest = @shifts[@shifts.partition_point(shift => shift.day < first)..]
+  rest[..rest.partition_point(shift => shift.day <= last)]
 }
 
 internal spec fn History.shifts_by(self, today: Day) -> [Shift] {
