@@ -300,11 +300,12 @@ test "a missing file or date exits with 2" with scenarios {
   })
 }
 
-test "a failed read or write never passes for a whole roster" with scenarios {
+test "a failed read or write never passes for a whole roster or statement" with scenarios {
   with_tool(() => {
-    whole = run_command(demo)
+    command = "{demo} {each("", "--from 2027-01-01 --to 2027-12-31")}"
+    whole = run_command(command)
     simulate(() => {
-      result = run_command(demo)
+      result = run_command(command)
       match result.exit_code {
         2 => expect result.stdout.is_empty()
         3 => expect result.stderr.starts_with("benefits: the output is incomplete: ")

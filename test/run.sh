@@ -33,6 +33,26 @@ expect_rows() {
 expect_rows 500 '^d[0-9]*[02468] +eligible through 2027-12-31 +2027-01-08 to 2027-12-31 +1264.37 '
 expect_rows 500 '^d[0-9]*[13579] +not eligible through 2027-12-31 +- +1264.83 '
 
+# Each form of statement, over the longest range that it takes. The newcomer's year has a leap day,
+# so everyone falls short in it.
+"$PROGRAM" policy.json history.csv --on 2027-01-08 --from 2024-01-01 --to 2034-01-07 > out
+expect_rows 1000 '^d[0-9]+,2024-01-01,2025-01-31,waiting$'
+expect_rows 500 '^d[0-9]*[02468],2025-02-01,2025-12-31,fell_short$'
+expect_rows 500 '^d[0-9]*[02468],2026-01-01,2027-12-31,covered$'
+expect_rows 500 '^d[0-9]*[13579],2025-02-01,2027-12-31,fell_short$'
+expect_rows 1000 '^d[0-9]+,2028-01-01,2034-01-07,undecided$'
+expect_rows 3501 ''
+
+"$PROGRAM" policy.json history.csv --on 2027-01-08 --from 2024-01-01 --to 2034-01-07 --changes > out
+expect_rows 500 '^d[0-9]*[02468],2026-01-01,fell_short,covered$'
+expect_rows 500 '^d[0-9]*[02468],2028-01-01,covered,undecided$'
+expect_rows 1001 ''
+
+"$PROGRAM" policy.json history.csv --on 2027-01-08 --from 2024-01-01 --to 2033-12-31 --months > out
+expect_rows 500 '^d[0-9]*[02468](,none){24}(,full){24}(,undecided){72}$'
+expect_rows 500 '^d[0-9]*[13579](,none){48}(,undecided){72}$'
+expect_rows 1001 ''
+
 # A second export of the same 720,000 shifts stays under 24 hours a day. One long shift more doesn't.
 { cat history.csv; grep ,shift, history.csv; echo d777,shift,2026-12-20,10.99,; } > doubled.csv
 status=0
