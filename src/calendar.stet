@@ -124,12 +124,25 @@ internal fn Span.overlap(self, other: Span) -> Span? {
   if last < first { none } else { Span { first, last } }
 }
 
+pub spec fn month_number(month: time.YearMonth) -> Int { month.year * 12 + month.month - 1 }
+
 // The calendar months that this span has any days of, in order.
 internal fn Span.months(self) -> List<time.YearMonth> {
-  @first.date().year_month().through(@last.date().year_month())
+  claim result.size == @last.month_day().month - @first.month_day().month + 1
+  claim every i, month in result { month_number(month) == @first.month_day().month + i }
+
+  first = @first.date().year_month()
+  List.filled_by(
+    @first.months_until(@last) + 1,
+    at => first.plus_months(at) else panic("the span is inside the calendar"),
+  )
 }
 
 internal fn Span.of_month(month: time.YearMonth) -> Span {
+  claim every day: Day {
+    result.has(day) == (day.month_day().month == month_number(month))
+  }
+
   Span { first: Day.from_date(month.first_day()), last: Day.from_date(month.last_day()) }
 }
 
@@ -177,6 +190,13 @@ pub fn merged(spans: [Span]) -> List<Span> {
 
 // The last day before the next one, after `day`, that enters or leaves these merged spans.
 pub fn steady_through(spans: [Span], day: Day) -> Day {
+  proved require are_apart(spans)
+
+  claim day <= result
+  claim every later: Day {
+    if day <= later <= result { covers(spans, later) == covers(spans, day) }
+  }
+
   span = spans.first_where(span => day <= span.last) else return calendar_end
   if span.first <= day { span.last } else { span.first - 1 }
 }

@@ -1,6 +1,6 @@
 // Gives each of a driver's days a state, and reads any range of dates from those.
 import time
-import ./calendar { Day, OutsideCalendar, Span, calendar_end, merged, steady_through }
+import ./calendar { Day, OutsideCalendar, Span, are_apart, calendar_end, merged, steady_through }
 import ./history { History }
 import ./policy { Policy }
 import ./standing { Outcome, locked_days, replay }
@@ -31,6 +31,34 @@ pub data Month { month: time.YearMonth, coverage: Coverage }
 // Every day from a driver's first hire to the calendar's end, in the longest runs of one state.
 // It's built without a range, so that no day's state can depend on one.
 pub type Timeline { runs: List<Stretch> = [] }
+  claim are_longest_runs(@runs)
+
+// Whether each stretch begins on the day after the one before it ends, and has another state.
+pub spec fn are_longest_runs(stretches: [Stretch]) -> Bool {
+  (every j in 0..stretches.size {
+    every i in 0..j { stretches[i].days.last < stretches[j].days.first }
+  })
+    and every i in 1..stretches.size {
+      stretches[i].days.first - stretches[i - 1].days.last == 1
+        and stretches[i].state != stretches[i - 1].state
+    }
+}
+
+pub spec fn gives(stretches: [Stretch], day: Day, state: State) -> Bool {
+  any stretch in stretches {
+    stretch.days.first <= day <= stretch.days.last and stretch.state == state
+  }
+}
+
+internal spec fn Timeline.says(self, day: Day, state: State) -> Bool { gives(@runs, day, state) }
+
+internal spec fn Timeline.says_of_any(self, days: Span, state: State) -> Bool {
+  any day: Day { days.has(day) and @says(day, state) }
+}
+
+spec fn Timeline.ends_on(self, day: Int) -> Bool {
+  @runs.last() is some(latest) and Int(latest.days.last) == day
+}
 
 // A driver's days as they're known at the end of `today`, or none if they haven't been hired by
 // then. It fails only if a period falls outside the calendar.
@@ -38,6 +66,10 @@ pub fn Timeline.of(policy: Policy, history: History, today: Day) -> Timeline?
     fails OutsideCalendar {
   var timeline = Timeline {}, locks = Locks {}
   for at, spell in history.spells {
+    invariant if at < history.spells.size and history.spells[at].hired <= today {
+      timeline.runs.is_empty() or timeline.ends_on(Int(history.spells[at].hired) - 1)
+    }
+
     if spell.hired > today { break }
 
     // A service is replayed just once, however many short breaks it has.
@@ -60,8 +92,24 @@ pub fn Timeline.of(policy: Policy, history: History, today: Day) -> Timeline?
 }
 
 fn Timeline.add_employed(edit self, days: Span, locks: Locks) {
+  proved require @runs.is_empty() or @ends_on(Int(days.first) - 1)
+
+  claim @ends_on(Int(days.last))
+  claim every day: Day, state: State {
+    @says(day, state)
+      == ((old self).says(day, state) or days.has(day) and state == locks.state_on(day))
+  }
+
   var first = days.first
   loop {
+    decreases Int(days.last) - Int(first)
+    invariant days.has(first) and (@runs.is_empty() or @ends_on(Int(first) - 1))
+    invariant every day: Day, state: State {
+      @says(day, state)
+        == ((old self).says(day, state)
+          or days.first <= day < first and state == locks.state_on(day))
+    }
+
     last = min(locks.steady_through(first), days.last)
     @add(Span { first, last }, locks.state_on(first))
     if last == days.last { return }
@@ -70,6 +118,13 @@ fn Timeline.add_employed(edit self, days: Span, locks: Locks) {
 }
 
 fn Timeline.add(edit self, days: Span, state: State) {
+  proved require @runs.is_empty() or @ends_on(Int(days.first) - 1)
+
+  claim @ends_on(Int(days.last))
+  claim every day: Day, said: State {
+    @says(day, said) == ((old self).says(day, said) or days.has(day) and said == state)
+  }
+
   if @runs.last() is some(latest) and latest.state == state {
     @runs[@runs.size - 1].days = Span { first: latest.days.first, last: days.last }
   } else {
@@ -78,7 +133,8 @@ fn Timeline.add(edit self, days: Span, state: State) {
 }
 
 // The locks of one service's periods, merged by how the periods came out. They may overlap.
-data Locks { qualified: List<Span> = [], unfinished: List<Span> = [], fell_short: List<Span> = [] }
+type Locks { qualified: List<Span> = [], unfinished: List<Span> = [], fell_short: List<Span> = [] }
+  claim are_apart(@qualified) and are_apart(@unfinished) and are_apart(@fell_short)
 
 fn Locks.of(outcomes: [Outcome], hired: Day) -> Locks {
   // The latest period is still open, and the locks of those that haven't begun follow on from its.
@@ -100,6 +156,11 @@ fn Locks.state_on(self, day: Day) -> State {
 
 // A day through which the state is sure to stay as it is on `day`.
 fn Locks.steady_through(self, day: Day) -> Day {
+  claim day <= result
+  claim every later: Day {
+    if day <= later <= result { @state_on(later) == @state_on(day) }
+  }
+
   min(
     steady_through(@qualified, day),
     min(steady_through(@unfinished, day), steady_through(@fell_short, day)),
@@ -109,17 +170,54 @@ fn Locks.steady_through(self, day: Day) -> Day {
 // The longest runs of one state, cut to the range, earliest first. A day before the first hire is
 // in none of them.
 pub fn Timeline.stretches(self, range: Span) -> List<Stretch> {
-  @runs.filter_map(run => Stretch { days: try run.days.overlap(range), state: run.state })
+  claim every day: Day, state: State {
+    gives(result, day, state) == (range.has(day) and @says(day, state))
+  }
+
+  claim are_longest_runs(result)
+
+  var stretches = List<Stretch>()
+  for at, run in @runs {
+    invariant are_longest_runs(stretches)
+    invariant every day: Day, state: State {
+      gives(stretches, day, state) == (range.has(day) and gives(@runs[..at], day, state))
+    }
+
+    invariant if stretches.last() is some(latest) {
+      at > 0
+        and latest.days.last == min(@runs[at - 1].days.last, range.last)
+        and (latest.days.last == range.last or latest.state == @runs[at - 1].state)
+    }
+
+    if run.days.overlap(range) is some(days) { stretches.push(Stretch { days, state: run.state }) }
+  }
+
+  stretches
 }
 
 // Whether the driver is employed on any of these days.
 pub fn Timeline.is_employed_during(self, range: Span) -> Bool {
+  claim result == any state: State { state is not :departed and @says_of_any(range, state) }
+
   @stretches(range).any(stretch => stretch.state is not :departed)
+}
+
+internal spec fn Timeline.has_change(self, change: Change) -> Bool {
+  (change.was is :covered) != (change.now is :covered)
+    and @says(change.day, change.now)
+    and Day.of(Int(change.day) - 1) is some(before)
+    and @says(before, change.was)
 }
 
 // The range's days on which the driver enters or leaves `covered`, earliest first. The day before
 // one may be outside the range.
 pub fn Timeline.changes(self, range: Span) -> List<Change> {
+  claim every change: Change {
+    result.has(change) == (range.has(change.day) and @has_change(change))
+  }
+
+  claim every i in 1..result.size { result[i - 1].day < result[i].day }
+
   var changes = List<Change>()
   for at in 1..@runs.size {
     change = Change { day: @runs[at].days.first, was: @runs[at - 1].state, now: @runs[at].state }
@@ -134,14 +232,65 @@ pub fn Timeline.changes(self, range: Span) -> List<Change> {
 // Each calendar month that the range has any days of, in order. A month is judged on all of its
 // days, even those outside the range.
 pub fn Timeline.months(self, range: Span) -> List<Month> {
+  claim result.map(month => month.month) == range.months()
+  claim every month in result {
+    month.coverage == @first_that_fits(Span.of_month(month.month))
+  }
+
   range.months().map(month => Month { month, coverage: @coverage_of(Span.of_month(month)) })
 }
 
+internal spec fn Timeline.first_that_fits(self, days: Span) -> Coverage {
+  if @says_of_any(days, :undecided) { return :undecided }
+  if every day: Day {
+    if days.has(day) { @says(day, :covered) }
+  } {
+    return :full
+  }
+
+  if @says_of_any(days, :covered) { return :partial }
+  if @says_of_any(days, :fell_short) or @says_of_any(days, :waiting) { return :uncovered }
+  :not_employed
+}
+
 fn Timeline.coverage_of(self, days: Span) -> Coverage {
+  claim result == @first_that_fits(days)
+
   stretches = @stretches(days)
+  prove every stretch in stretches {
+    gives(stretches, stretch.days.first, stretch.state)
+      and gives(stretches, stretch.days.last, stretch.state)
+  }
+
+  proof one_state_makes_one_run(stretches, days, :covered)
+  prove every state: State {
+    @says_of_any(days, state) == any stretch in stretches { stretch.state == state }
+  }
+
   if stretches.any(stretch => stretch.state is :undecided) { return :undecided }
   if stretches.has(Stretch { days, state: :covered }) { return :full }
   if stretches.any(stretch => stretch.state is :covered) { return :partial }
   if stretches.any(stretch => stretch.state is not :departed) { return :uncovered }
   :not_employed
+}
+
+proof fn one_state_makes_one_run(stretches: [Stretch], days: Span, state: State) {
+  require are_longest_runs(stretches)
+  require every stretch in stretches {
+    days.first <= stretch.days.first and stretch.days.last <= days.last
+  }
+
+  claim stretches.has(Stretch { days, state }) == every day: Day {
+    if days.has(day) { gives(stretches, day, state) }
+  }
+
+  if every day: Day {
+    if days.has(day) { gives(stretches, day, state) }
+  } {
+    prove gives(stretches, days.first, state) and gives(stretches, days.last, state)
+    prove every i in 0..stretches.size { gives(stretches, stretches[i].days.first, state) }
+    prove every i in 0..stretches.size { stretches[i].state == state }
+    prove if stretches.size > 1 { stretches[1].state != stretches[0].state }
+    prove stretches[0] == Stretch { days, state }
+  }
 }
