@@ -3,7 +3,7 @@ import ./average {
   Average, Hours, Shift, WeeklyHours, counted_days, counted_hours, fit_their_days, is_on_leave,
   worked_on,
 }
-import ./calendar { Day, Span }
+import ./calendar { Day, Span, calendar_end }
 import ./policy { Weeks }
 
 part employment, consistency
@@ -188,6 +188,15 @@ internal fn History.service_start(self, today: Day, break_weeks: Weeks) -> Day? 
 
 // The last day, up to `today`, that the driver was employed in the service that began on `start`.
 internal fn History.service_end(self, start: Day, today: Day, break_weeks: Weeks) -> Day {
+  proved require start <= today, any spell in @spells { spell.hired == start }
+
+  claim start <= result <= today
+  claim every day: Day {
+    if @service_start(min(day, today), break_weeks) == start and not @is_away_on(day, today) {
+      min(day, today) <= result
+    }
+  }
+
   next =
     @spells.first_where(spell => start < spell.hired <= today and spell.starts_over(break_weeks))
   until = if next is some(spell) { spell.hired - 1 } else { today }
@@ -203,6 +212,25 @@ internal fn Spell.starts_over(self, break_weeks: Weeks) -> Bool {
 internal fn History.departed_by(self, today: Day) -> Day? {
   departed = try @spells.last_where(spell => spell.hired <= today)?.departed
   if departed <= today { departed } else { none }
+}
+
+// Whether this day is after a last day and before any rehire, as far as is known by `today`.
+internal spec fn History.is_away_on(self, day: Day, today: Day) -> Bool {
+  @departed_by(min(day, today)) is some(last) and last < day
+}
+
+// A spell's last day, or the calendar's if no departure is known by `today`.
+internal fn Spell.employed_through(self, today: Day) -> Day {
+  if @departed is some(last) and last <= today { last } else { calendar_end }
+}
+
+// The day before the spell after this one, or the calendar's last if none is known by `today`.
+internal fn History.day_before_rehire(self, at: Size, today: Day) -> Day {
+  if @spells.get(at + 1) is some(next) and next.hired <= today {
+    next.hired - 1
+  } else {
+    calendar_end
+  }
 }
 
 // The average over a span, as it's known at the end of `today`. Later shifts don't count yet, and

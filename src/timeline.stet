@@ -1,9 +1,11 @@
 // Gives each of a driver's days a state, and reads any range of dates from those.
 import time
 import ./calendar { Day, OutsideCalendar, Span, are_apart, calendar_end, merged, steady_through }
-import ./history { History }
+import ./history { History, a_spell_decides_its_days }
 import ./policy { Policy }
-import ./standing { Outcome, locked_days, replay }
+import ./standing { Outcome, is_earned, is_replay, locked_days, replay }
+
+part states
 
 // A day has the first of these that fits.
 pub type State =
@@ -64,25 +66,51 @@ spec fn Timeline.ends_on(self, day: Int) -> Bool {
 // then. It fails only if a period falls outside the calendar.
 pub fn Timeline.of(policy: Policy, history: History, today: Day) -> Timeline?
     fails OutsideCalendar {
+  claim never panics
+  claim terminates
+  claim if policy.has_room_after(today) { succeeds }
+  claim if succeeds {
+    (result is none) == (history.service_start(today, policy.break_weeks) is none)
+  }
+
+  claim if succeeds and result is some(timeline) { timeline.is_right(policy, history, today) }
+
   var timeline = Timeline {}, locks = Locks {}
   for at, spell in history.spells {
-    invariant if at < history.spells.size and history.spells[at].hired <= today {
-      timeline.runs.is_empty() or timeline.ends_on(Int(history.spells[at].hired) - 1)
+    invariant timeline.runs.is_empty() == (at == 0)
+    invariant if at > 0 {
+      history.spells[at - 1].hired <= today
+        and timeline.ends_on(Int(history.day_before_rehire(at - 1, today)))
+        and locks.are_right(
+          policy,
+          history,
+          today,
+          history.service_start(history.spells[at - 1].hired, policy.break_weeks),
+        )
+    }
+
+    invariant every day: Day, state: State {
+      if timeline.says(day, state) { is_state(state, policy, history, today, day) }
+    }
+
+    invariant every day: Day {
+      if at > 0 and history.spells[0].hired <= day <= history.day_before_rehire(at - 1, today) {
+        any state: State { timeline.says(day, state) }
+      }
     }
 
     if spell.hired > today { break }
+    proof a_spell_decides_its_days(history, at, today, policy.break_weeks)
 
     // A service is replayed just once, however many short breaks it has.
     if spell.starts_over(policy.break_weeks) {
-      end = history.service_end(spell.hired, today, policy.break_weeks)
-      locks = Locks.of(replay(policy, history, spell.hired, end), spell.hired)
+      locks = Locks.of_service(policy, history, spell.hired, today)
     }
 
-    last_day = if spell.departed is some(last) and last <= today { last } else { calendar_end }
+    last_day = spell.employed_through(today)
     timeline.add_employed(Span { first: spell.hired, last: last_day }, locks)
 
-    rehire = history.spells.get(at + 1)?.hired
-    away_through = if rehire is some(day) and day <= today { day - 1 } else { calendar_end }
+    away_through = history.day_before_rehire(at, today)
     if last_day < away_through {
       timeline.add(Span { first: last_day + 1, last: away_through }, :departed)
     }
@@ -136,7 +164,23 @@ fn Timeline.add(edit self, days: Span, state: State) {
 type Locks { qualified: List<Span> = [], unfinished: List<Span> = [], fell_short: List<Span> = [] }
   claim are_apart(@qualified) and are_apart(@unfinished) and are_apart(@fell_short)
 
+fn Locks.of_service(policy: Policy, history: History, start: Day, today: Day) -> Locks {
+  proved require start <= today, any spell in history.spells { spell.hired == start }
+
+  claim if policy.has_room_after(today) { succeeds }
+  claim if succeeds { result.are_right(policy, history, today, start) }
+
+  end = history.service_end(start, today, policy.break_weeks)
+  Locks.of(replay(policy, history, start, end), start)
+}
+
 fn Locks.of(outcomes: [Outcome], hired: Day) -> Locks {
+  proved require outcomes.last() is some(latest) and latest.verdict is :open(_)
+
+  claim every day: Day {
+    if hired <= day { result.state_on(day) == state_among(outcomes, day) }
+  }
+
   // The latest period is still open, and the locks of those that haven't begun follow on from its.
   to_come = Span { first: outcomes[outcomes.size - 1].period.locked.first, last: calendar_end }
   open = locked_days(outcomes.filter(outcome => outcome.verdict is :open(_)), hired)
