@@ -182,3 +182,39 @@ pub proof fn a_spell_decides_its_days(history: History, at: Size, today: Day, br
 
   claim spell.hired <= spell.employed_through(today) <= history.day_before_rehire(at, today)
 }
+
+// Events that begin after a day have no say in who had left or started over by then.
+pub proof fn past_employment_is_settled(
+  events: [Event],
+  history: History,
+  later_events: [Event],
+  later_history: History,
+  day: Day,
+  break_weeks: Weeks,
+) {
+  require history.is_record_of(events), later_history.is_record_of(later_events)
+  require have_same_past_events(events, later_events, day)
+
+  claim have_same_past(history, later_history, day)
+  claim later_history.service_start(day, break_weeks) == history.service_start(day, break_weeks)
+  claim later_history.departed_by(day) == history.departed_by(day)
+
+  the_same_past_is_recorded(events, history, later_events, later_history, day)
+  only_a_departure_ends_employment(history, events, day)
+  only_a_departure_ends_employment(later_history, later_events, day)
+  service_runs_from_the_latest_fresh_start(history, events, day, break_weeks)
+  service_runs_from_the_latest_fresh_start(later_history, later_events, day, break_weeks)
+  prove every past: Day {
+    if past <= day {
+      events.has(:hire(past)) == later_events.has(:hire(past))
+        and events.has(:departure(past)) == later_events.has(:departure(past))
+    }
+  }
+
+  prove every past: Day {
+    if past <= day {
+      is_fresh_start(events, past, break_weeks) == is_fresh_start(later_events, past, break_weeks)
+        and is_employed_on(events, past) == is_employed_on(later_events, past)
+    }
+  }
+}

@@ -171,7 +171,7 @@ proof fn earned_days_stay_earned(
   }
 }
 
-proof fn the_past_is_settled(
+pub proof fn the_past_is_settled(
   a: History,
   b: History,
   today: Day,

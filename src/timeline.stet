@@ -1,11 +1,20 @@
 // Gives each of a driver's days a state, and reads any range of dates from those.
 import time
-import ./calendar { Day, OutsideCalendar, Span, are_apart, calendar_end, merged, steady_through }
-import ./history { History, a_spell_decides_its_days }
-import ./policy { Policy }
-import ./standing { Outcome, is_earned, is_replay, locked_days, replay }
+import ./calendar {
+  Day, OutsideCalendar, Span, are_apart, calendar_end, covers, merged, steady_through,
+}
+import ./history {
+  Event, History, a_spell_decides_its_days, have_same_past, have_same_past_events, is_employed_on,
+  only_a_departure_ends_employment, past_employment_is_settled,
+  service_runs_from_the_latest_fresh_start,
+}
+import ./policy { Policy, added_periods_lock_later, periods_are_only_added }
+import ./standing {
+  Outcome, Standing, finished_of, is_earned, is_replay, locked_days, periods_of, replay,
+  the_past_is_settled,
+}
 
-part states
+part states, agreement
 
 // A day has the first of these that fits.
 pub type State =
