@@ -229,8 +229,6 @@ proof fn replays_agree(
     )
   }
 
-  prove every i in before.size..after.size { day < after[i].period.locked.first }
-  prove is_earned(before, day) == is_earned(after, day)
   prove is_in_open_lock(before, day) == is_in_open_lock(after, day)
   prove is_in_lock(before, day) == is_in_lock(after, day)
 }

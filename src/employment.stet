@@ -203,7 +203,6 @@ pub proof fn past_employment_is_settled(
   only_a_departure_ends_employment(history, events, day)
   only_a_departure_ends_employment(later_history, later_events, day)
   service_runs_from_the_latest_fresh_start(history, events, day, break_weeks)
-  service_runs_from_the_latest_fresh_start(later_history, later_events, day, break_weeks)
   prove every past: Day {
     if past <= day {
       events.has(:hire(past)) == later_events.has(:hire(past))

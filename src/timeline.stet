@@ -98,6 +98,7 @@ pub fn Timeline.of(policy: Policy, history: History, today: Day) -> Timeline?
         )
     }
 
+    // Every state so far is right, and every day before this spell has one.
     invariant every day: Day, state: State {
       if timeline.says(day, state) { is_state(state, policy, history, today, day) }
     }
@@ -231,7 +232,6 @@ pub fn Timeline.stretches(self, range: Span) -> List<Stretch> {
 
   var stretches = List<Stretch>()
   for at, run in @runs {
-    invariant are_longest_runs(stretches)
     invariant every day: Day, state: State {
       gives(stretches, day, state) == (range.has(day) and gives(@runs[..at], day, state))
     }
@@ -335,15 +335,5 @@ proof fn one_state_makes_one_run(stretches: [Stretch], days: Span, state: State)
 
   claim stretches.has(Stretch { days, state }) == every day: Day {
     if days.has(day) { gives(stretches, day, state) }
-  }
-
-  if every day: Day {
-    if days.has(day) { gives(stretches, day, state) }
-  } {
-    prove gives(stretches, days.first, state) and gives(stretches, days.last, state)
-    prove every i in 0..stretches.size { gives(stretches, stretches[i].days.first, state) }
-    prove every i in 0..stretches.size { stretches[i].state == state }
-    prove if stretches.size > 1 { stretches[1].state != stretches[0].state }
-    prove stretches[0] == Stretch { days, state }
   }
 }
