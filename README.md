@@ -1,6 +1,6 @@
 # Benefits From Measured Hours
 
-A library and a small command, in Stet. They replay drivers' shifts, leave, departures and rehires through a newcomer's period and the company's regular ones, and report who must be offered coverage, through what date, and the hours needed to qualify again.
+A library and a small command, in Stet. They replay drivers' shifts, leave, departures and rehires through a newcomer's period and the company's regular ones, and report who must be offered coverage, through what date, and the hours needed to qualify again. They also state coverage across a range of dates.
 
 ## The command
 
@@ -18,6 +18,58 @@ A library and a small command, in Stet. They replay drivers' shifts, leave, depa
 A report is as of the end of the `--on` day, and doesn't count events that begin later. So a driver has departed as of their last day, and is offered that day alone, if they earned it. "Hours needed" is what's still to be worked in each period that hasn't finished, on days outside the leave that has begun. Add `--driver ben` to see the periods behind one row. There, "Hours" is the hours that count, and "Leave days" is the days that were left out.
 
 It exits with 1 if it refuses the policy, the history or the driver's name, 2 for a wrong command line or a file that can't be read, and 3 if output was lost.
+
+## Statements
+
+Add `--from FIRST --to LAST` to print a statement as CSV, in place of the roster. The range includes both ends, has at most 3,660 days, and may lie before, after or across `--on`. Events that begin after `--on` still aren't known. `--driver NAME` limits a statement to one driver.
+
+Each day from a driver's first known hire has the first of these states that fits:
+
+| State | The day is |
+|-|-|
+| `departed` | after a last day, and before any rehire |
+| `covered` | in the lock of a period that qualified |
+| `undecided` | in the lock of a period that hasn't finished by `--on`, even one that hasn't begun, or already has its hours |
+| `fell_short` | in the lock of a period that fell short |
+| `waiting` | in no lock yet |
+
+A day's periods count from the latest fresh start up to it. So a lock resumes after a short break. After a long one the driver waits again, and the days before the rehire keep their states.
+
+**Stretches** are the default. Each row is a longest run of one state, cut to the range.
+
+    tmp/main demo/policy.json demo/history.csv --on 2027-02-10 --from 2027-01-01 --to 2027-06-30 --driver eli
+
+    driver,from,through,state
+    eli,2027-01-01,2027-01-03,departed
+    eli,2027-01-04,2027-02-28,waiting
+    eli,2027-03-01,2027-05-31,covered
+    eli,2027-06-01,2027-06-30,undecided
+
+**`--changes`** has a row for each day on which a driver enters or leaves `covered`. `was` is the state of the day before, which may be outside the range.
+
+    tmp/main demo/policy.json demo/history.csv --on 2027-02-10 --from 2027-03-01 --to 2027-04-30 --changes
+
+    driver,date,was,now
+    ana,2027-04-01,covered,undecided
+    ben,2027-03-01,covered,fell_short
+    cruz,2027-04-01,covered,undecided
+    eli,2027-03-01,waiting,covered
+
+**Going from `covered` to `undecided` isn't yet a stop to send to the carrier.** The period that decides that day hasn't finished, and may still qualify. Here, ben stops on March 1, but ana and cruz may well stay covered in April. Run the statement again once that period has finished.
+
+**`--months`** takes a range of whole calendar months. A cell is the first of these that fits: `undecided` if any day is, `full` if every day is covered, `part` if any day is, `none` if the driver is employed on any day, and otherwise empty.
+
+    tmp/main demo/policy.json demo/history.csv --on 2027-02-10 --from 2026-11-01 --to 2027-04-30 --months
+
+    driver,2026-11,2026-12,2027-01,2027-02,2027-03,2027-04
+    ana,none,full,full,full,full,undecided
+    ben,none,full,full,full,none,undecided
+    cruz,none,full,full,full,full,undecided
+    dee,none,none,none,none,none,undecided
+    eli,,,none,none,full,full
+    fay,none,none,,,,
+
+Stretches and months leave out a driver who's employed on no day of the range. Changes don't, since a last day just before it can end coverage.
 
 ## The policy
 
@@ -62,6 +114,8 @@ A day of protected leave is left out of an average, along with its hours, if its
 
 `Standing.of(policy, History.of(events), day)` gives one driver's status, their offers of coverage, and each period's outcome. It reads no files and no clock. [benefits.stet](benefits.stet) lists the types that a caller gets.
 
+`Timeline.of(policy, history, day)` gives the state of each of a driver's days. Its `stretches(range)`, `changes(range)` and `months(range)` are the three forms of a statement. They take any range: `months` judges each month that it touches on all of that month's days. They don't leave a driver out, so ask `is_employed_during(range)` for that. A month that prints as `part`, `none` or nothing is `:partial`, `:uncovered` or `:not_employed`.
+
 To use it in another Stet project, run `stet add DIR fleet/benefits` there, with this folder as DIR, and `import fleet/benefits`. [demo/library.stet](demo/library.stet) is a whole program to start from. Inside this project, its import is just `benefits`:
 
     stet build demo/library.stet -o tmp/library
@@ -73,15 +127,16 @@ To use it in another Stet project, run `stet add DIR fleet/benefits` there, with
 | In src/ | | Its proofs |
 |-|-|-|
 | standing | Decides a standing | lock, needed, waiting, leave, departure |
+| timeline | Gives each day a state | states, agreement |
 | policy | Thresholds, and the periods that a driver is measured over | schedule |
 | history | One driver's events, checked against each other | employment, consistency |
 | average, calendar | Exact averages, and days | |
 | fleet | Reads the CSV | |
-| report, main | The command | |
+| report, statement, main | The command | |
 
 ## What's proved
 
-The proofs run from the events that `History.of` is given to the standing that `Standing.of` returns, for every policy and date. The numbers are those of the rules in [NOTES.md](NOTES.md).
+The proofs run from the events that `History.of` is given to the standing that `Standing.of` returns, and to a timeline's stretches, changes and months, for every policy and date. The numbers are those of the rules in [NOTES.md](NOTES.md).
 
 **The history**
 - It holds exactly the events that were given, in whatever order, and identical shifts all count.
@@ -110,12 +165,20 @@ The proofs run from the events that `History.of` is given to the standing that `
 
 If the later date is the driver's last day, that day is still offered if it was before.
 
-These all suppose that the policy and the past events are the same in both reports. Nothing is saved between runs, so changing either can change what a driver was told.
+**A timeline**
+- Every day from the first known hire has the first state that fits, and no earlier day has any. The locks of the regular periods that haven't begun are taken to be all the days after the last lock that a standing lists for a regular period.
+- A day up to the timeline's date is covered exactly when that day's own standing offers it. A later day is covered exactly when the standing on that date offers it (11).
+- A day up to that date keeps its state in every later timeline, whatever events begin afterward (12). It's never undecided, and it's departed exactly when the driver wasn't employed on it.
+- A range's stretches are exactly its days, in order, in the longest runs of one state. Its changes and months are exactly those that the same days give. So no state depends on the range or the form (13).
+- `Timeline.of` never panics, and always ends. Like `Standing.of`, it can fail only near the end of the year 9999.
+
+The claims that compare two dates all suppose that the policy and the past events are the same on both. Nothing is saved between runs, so changing either can change what a driver was told.
 
 ## What's only tested
 
 - Reading the CSV and printing the roster are tested by examples, and against a day-by-day model on random fleets, from shuffled rows to printed cells.
-- The same model checks whole standings on random policies and careers.
-- Reading the policy, the table that `--driver` prints, exit codes, and which day and reason a refusal names are tested by examples. A simulation checks that a failed read or write never passes for a whole roster. A script runs the built command on 1,000 drivers and 720,000 shifts.
+- The same model checks whole standings, stretches, changes and months on random policies and careers.
+- Printing a statement, which drivers it leaves out, and which ranges are refused are tested by examples.
+- Reading the policy, the table that `--driver` prints, exit codes, and which day and reason a refusal names are tested by examples. A simulation checks that a failed read or write never passes for a whole roster or statement. A script runs the built command on 1,000 drivers and 720,000 shifts, for the roster and for ten years of each form.
 
 The ranges of a policy's numbers and a shift's hours, and that a regular lock begins after its measuring ends, are checked at run time, as each is read or built.
