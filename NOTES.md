@@ -1,26 +1,34 @@
 # Notes
 
 ## Open questions
-There are none. SPEC.md is a short brief. Where it's silent, the program follows the look-back method of US employer health coverage, which the brief resembles, or else favors the driver.
+**Is it right that a period is held to the threshold of its last measured day?** The ticket for `threshold_changes` says that drivers are held to a new threshold from its day on. Going by the report's date would break rules below, so the program keeps those rules in two cases:
+- A period that finished before the change keeps its result, even if its lock begins after the change. Judging it again would end a lock, or change a past day (1, 11, 12).
+- A period that will finish on or after the change is held to it already, even in a report from before that day. Otherwise the hours needed would be wrong (6).
+
+SPEC.md is a short brief. Where it's silent, the program follows the look-back method of US employer health coverage, which the brief resembles, or else favors the driver.
 
 ## Rules that must always hold
 1. **A lock holds.** Once I'm told that I'm covered through a date, no drop in my hours ends that sooner.
 2. **An overlap favors me.** If either my newcomer's period or a regular one earned me coverage for a day, I have it.
-3. **Protected leave never counts against me.** Its days are left out of my average with their hours, each just once. But one on which I work more than a seventh of the weekly threshold counts as an ordinary day.
+3. **Protected leave never counts against me.** Its days are left out of my average with their hours, each just once. But one on which I work more than a seventh of the period's threshold counts as an ordinary day.
 4. **Nothing is rounded.** An average right at the threshold qualifies, and one that's short by any amount doesn't.
 5. **Coverage is earned.** Nobody is offered a day that no finished period earned, or, once their departure is known, any day after their last.
 6. **The hours that I'm told I need are right.** Working them on days outside the leave that has begun qualifies me, and working any less doesn't, unless long days on leave make up the rest.
 7. **I don't fall between periods.** From my first lock on, every day has a period that decides it.
 8. **A day has 24 hours.** No accepted history gives a driver more than that on one date.
-9. **Light work on leave earns nothing.** If I work a seventh of the weekly threshold or less on a day of protected leave, my standing is the same as if I hadn't worked that day.
+9. **Light work on leave earns nothing.** If I work a seventh of a period's threshold or less on a day of protected leave, that period comes out as if I hadn't worked that day. If that's so for each of my periods that measures the day, my whole standing is the same.
 10. **More never costs me.** With the same shifts, more protected leave never takes away a day of coverage. With the same leave, more hours never do.
 11. **A statement agrees with the roster.** A day up to `--on` is `covered` exactly when that day's own roster offers it. A later day is `covered` exactly when the roster of `--on` offers it.
 12. **The past stays as stated.** A day up to `--on` keeps its state in every later statement, whatever events begin afterward.
 13. **A day has one state.** It doesn't depend on the range or form that I ask for.
+14. **A period has one threshold.** It's the one in force on the period's last measured day, whatever the report's date. So a change never reaches a period that finished before it, and a policy with no changes holds every period to its own `weekly_hours`.
+15. **The order of the threshold changes makes no difference** to any answer.
 
 ## Other rules
 - An average is the hours that count over the period's weeks, where a week is seven days that aren't left out.
 - A leave day's shifts are added up, and compared with a seventh of the threshold without rounding. A shift that's dated after the report isn't known yet, so for now its day is left out.
+- Two periods that overlap may have different thresholds, so a day of leave can count in one and be left out of the other.
+- A threshold change may have any date, even a past one, and may repeat the threshold before it. Two with the same `from` are refused even if they agree, and so is `null` in place of the list.
 - A period whose days are all left out has no average, and qualifies.
 - A shift counts wholly on its date. Rows for the same day add up, even identical ones.
 - Only protected leave is left out. Paid time off that should count as hours is entered as shifts.
