@@ -19,6 +19,8 @@ pub type Hours = average.Hours
 
 // The company's rules.
 pub type Policy = policy.Policy
+pub type ThresholdChange = policy.ThresholdChange
+pub type ThresholdChanges = policy.ThresholdChanges
 pub type Regular = policy.Regular
 pub type Newcomer = policy.Newcomer
 pub type NewcomerStart = policy.NewcomerStart

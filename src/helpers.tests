@@ -1,8 +1,8 @@
 // Short ways to write the values that tests need.
-import ./average { Shift, ShiftHours }
+import ./average { Shift, ShiftHours, WeeklyHours }
 import ./calendar { Day, Span }
 import ./history { Event }
-import ./policy { Newcomer, Policy, Regular }
+import ./policy { Newcomer, Policy, Regular, ThresholdChange }
 
 pub fn on(text: Text) -> Day { Day.read(text) else panic("a test has a wrong date") }
 
@@ -22,6 +22,10 @@ pub fn daily(first: Text, last: Text, hours: ShiftHours) -> List<Event> {
 }
 
 pub fn leave_over(first: Text, last: Text) -> Event { :protected_leave(span(first, last)) }
+
+pub fn change(from: Text, weekly_hours: WeeklyHours) -> ThresholdChange {
+  ThresholdChange { from: on(from), weekly_hours }
+}
 
 // Measures from October 15, for the calendar year that follows.
 pub fn yearly() -> Policy {

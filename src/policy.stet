@@ -11,13 +11,57 @@ pub type WaitMonths = Int where 0 <= it <= 120_000
 pub type Weeks = Int where it >= 1
 
 pub data Policy {
-  weekly_hours: WeeklyHours,  // The average that earns coverage.
+  weekly_hours: WeeklyHours,  // The average that earns coverage, until the earliest change.
   break_weeks: Weeks,  // A driver who's rehired after at least this long is a newcomer again.
   regular: Regular,
   newcomer: Newcomer,
+  threshold_changes: ThresholdChanges = [],
 }
 
 pub Policy is Json
+
+// A threshold that's in force on `from`, and until the next change's day.
+pub data ThresholdChange { from: Day, weekly_hours: WeeklyHours }
+
+// They may be in any order.
+pub type ThresholdChanges = List<ThresholdChange>
+  where have_different_days(it), "two entries are from the same day"
+
+fn have_different_days(changes: [ThresholdChange]) -> Bool {
+  claim result == every j in 0..changes.size {
+    every i in 0..j { changes[i].from != changes[j].from }
+  }
+
+  var days = Set<Day>()
+  for change in changes {
+    if days.has(change.from) { return false }
+    days.add(change.from)
+  }
+
+  true
+}
+
+// A period is held to the threshold of its last measured day, whatever the report's date. So its
+// hours needed are right from the start, and its result stands once it has finished.
+internal fn Policy.threshold_for(self, period: Period) -> WeeklyHours {
+  claim @is_in_force(result, period.measured.last)
+
+  latest = @threshold_changes
+    .filter(change => change.from <= period.measured.last)
+    .max_by(change => change.from)
+  latest?.weekly_hours else @weekly_hours
+}
+
+// Whether this threshold is that of a change that has come by `day` with no other since, or the
+// policy's own if none has come.
+internal spec fn Policy.is_in_force(self, threshold: WeeklyHours, day: Day) -> Bool {
+  if every change in @threshold_changes { day < change.from } { return threshold == @weekly_hours }
+  any change in @threshold_changes {
+    change.from <= day
+      and change.weekly_hours == threshold
+      and every other in @threshold_changes { not (change.from < other.from <= day) }
+  }
+}
 
 // Any one of the company's regular periods. The others come before and after it, one for every
 // `lock_months`, so that each lock begins as the last one ends.

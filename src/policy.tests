@@ -1,5 +1,5 @@
 import ./calendar { OutsideCalendar }
-import ./helpers { on, span, yearly }
+import ./helpers { change, on, span, yearly }
 
 fn schedule(policy: Policy, hired: Text, today: Text) -> List<Text> {
   policy.periods(on(hired), on(today))
@@ -64,6 +64,26 @@ test "a lock can't begin before its measuring ends" {
 
   // The next period of this one would measure through March 30, and lock from March 28.
   expect not is_months_before(on("2027-01-31"), 1, on("2027-02-28"))
+}
+
+test "a period is held to the threshold of its last measured day" {
+  period = yearly().regular.period(0)
+  expect period.measured == span("2025-10-15", "2026-10-14")
+
+  by_then = change(each("0000-01-01", "2025-10-15", "2026-10-14"), each(0, 32, 168))
+  later = change(each("2026-10-15", "2027-01-01", "9999-12-31"), 25)
+  expect Policy { ..yearly(), threshold_changes: [later] }.threshold_for(period) == 30
+  expect Policy { ..yearly(), threshold_changes: [later, by_then] }.threshold_for(period)
+    == by_then.weekly_hours
+}
+
+test "the latest change that has come holds, wherever it is in the list" {
+  var threshold_changes: List<ThresholdChange> = [
+    change("2025-01-01", 40),
+    change("2026-01-01", 20),
+  ]
+  threshold_changes.insert(each(0..=2), change("2026-01-02", 28))
+  expect Policy { ..yearly(), threshold_changes }.threshold_for(yearly().regular.period(0)) == 28
 }
 
 test "a period past the calendar's end is a failure" {

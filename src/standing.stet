@@ -31,10 +31,10 @@ pub data Standing {
 
 // Whether a period has finished by `today`, with enough hours on its days that aren't left out.
 pub spec fn qualifies(policy: Policy, history: History, period: Period, today: Day) -> Bool {
+  threshold = policy.threshold_for(period)
   period.measured.last <= today
-    and counted_hours(period.measured, history.shifts, history.leaves, policy.weekly_hours) * 7
-      >= policy.weekly_hours.units
-        * counted_days(period.measured, history.shifts, history.leaves, policy.weekly_hours)
+    and counted_hours(period.measured, history.shifts, history.leaves, threshold) * 7
+      >= threshold.units * counted_days(period.measured, history.shifts, history.leaves, threshold)
 }
 
 // Whether this many more hundredths of an hour would be enough, on days outside the leave that has
@@ -46,14 +46,15 @@ pub spec fn is_enough(
   period: Period,
   today: Day,
 ) -> Bool {
-  (history.hours_counted_by(period.measured, today, policy.weekly_hours) + more) * 7
-    >= policy.weekly_hours.units
-      * history.days_counted_by(period.measured, today, policy.weekly_hours)
+  threshold = policy.threshold_for(period)
+  (history.hours_counted_by(period.measured, today, threshold) + more) * 7
+    >= threshold.units * history.days_counted_by(period.measured, today, threshold)
 }
 
 internal spec fn Outcome.is_right(self, policy: Policy, history: History, today: Day) -> Bool {
-  @average.hours.units == history.hours_counted_by(@period.measured, today, policy.weekly_hours)
-    and @average.days == history.days_counted_by(@period.measured, today, policy.weekly_hours)
+  threshold = policy.threshold_for(@period)
+  @average.hours.units == history.hours_counted_by(@period.measured, today, threshold)
+    and @average.days == history.days_counted_by(@period.measured, today, threshold)
     and (@verdict is :qualified) == qualifies(policy, history, @period, today)
     and (@verdict is :open(_)) == (today < @period.measured.last)
     and if @verdict is :open(needed) {
@@ -181,10 +182,11 @@ internal fn replay(policy: Policy, history: History, hired: Day, today: Day) -> 
 fn judge(policy: Policy, history: History, period: Period, today: Day) -> Outcome {
   claim result.period == period and result.is_right(policy, history, today)
 
-  average = history.average(period.measured, today, policy.weekly_hours)
+  threshold = policy.threshold_for(period)
+  average = history.average(period.measured, today, threshold)
   verdict: Verdict = if not period.is_finished(today) {
-    :open(average.shortfall(policy.weekly_hours))
-  } else if average.meets(policy.weekly_hours) {
+    :open(average.shortfall(threshold))
+  } else if average.meets(threshold) {
     :qualified
   } else {
     :fell_short

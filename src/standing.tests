@@ -2,12 +2,14 @@
 //   newcomer  measured 2024-05-10 to 2025-05-09  locked 2025-07-01 to 2026-06-30
 //   regular   measured 2024-10-15 to 2025-10-14  locked for 2026
 //   regular   measured 2025-10-15 to 2026-10-14  locked for 2027
-import ./helpers { daily, departure, hire, leave_over, on, shift_on, span, yearly }
+import ./helpers { change, daily, departure, hire, leave_over, on, shift_on, span, yearly }
 import ./history { Event }
+import ./policy { ThresholdChange }
 
-fn standing_on(today: Text, take events: List<Event>) -> Standing {
+fn standing_on(today: Text, take events: List<Event>, changes: [ThresholdChange] = []) -> Standing {
   events.push(hire("2024-05-10"))
-  Standing.of(yearly(), History.of(events), on(today)) else panic("the driver has been hired")
+  policy = Policy { ..yearly(), threshold_changes: changes }
+  Standing.of(policy, History.of(events), on(today)) else panic("the driver has been hired")
 }
 
 test "there's no standing before the hire" {
@@ -110,4 +112,38 @@ test "a period that finishes on a driver's last day earns them no offer" {
   expect leaving.offers == []
   expect leaving.status == :departed(on("2025-05-09"))
   expect leaving.outcomes.map(outcome => outcome.verdict) == [:qualified]
+}
+
+test "a higher threshold doesn't end a lock that was earned before it" {
+  events = daily("2024-05-10", "2025-10-14", 4.5)
+  raise = change(each("2025-05-10", "2025-07-01", "2025-10-14"), 32)
+  standing = standing_on("2026-01-01", events, [raise])
+  expect standing.status == :eligible(on("2026-06-30"))
+  expect standing.outcomes[1].verdict == :fell_short
+}
+
+test "a lower threshold doesn't reopen a period that fell short before it" {
+  events = daily("2024-05-10", "2025-10-14", 4)
+  cut = change(each("2025-05-10", "2025-07-01"), 28)
+  expect standing_on("2025-07-01", events, [cut]).status == :not_eligible(on("2025-12-31"))
+  expect standing_on("2026-01-01", events, [cut]).status == :eligible(on("2026-12-31"))
+}
+
+test "the hours needed allow for a change that's still to come in the period" {
+  events = daily("2024-05-10", "2025-05-08", 4.25)  // 1,547 hours.
+  (threshold, needed) = each((Hours(30.1), Hours(22.5)), (Hours(29.75), Hours(4.25)))
+  coming = change("2025-05-09", threshold)
+  expect standing_on("2025-05-08", events, [coming]).outcomes[0].verdict == :open(needed)
+
+  enough = standing_on("2025-05-09", events + [shift_on("2025-05-09", needed)], [coming])
+  short = standing_on("2025-05-09", events + [shift_on("2025-05-09", needed - 0.01)], [coming])
+  expect enough.outcomes[0].verdict == :qualified
+  expect short.outcomes[0].verdict == :fell_short
+}
+
+test "a day of leave counts in one period, and is left out of one with a higher threshold" {
+  events: List<Event> = [leave_over("2025-01-06", "2025-01-06"), shift_on("2025-01-06", 5)]
+  outcomes = standing_on("2025-01-06", events, [change("2025-07-01", 35)]).outcomes
+  expect outcomes.map(outcome => outcome.average)
+    == [Average { hours: 5, days: 365 }, Average { hours: 0, days: 364 }]
 }

@@ -1,7 +1,7 @@
 // These tests see the library as another project does, through benefits.stet alone.
 import benefits {
   Change, Day, Event, History, Inconsistent, OutsideCalendar, Policy, Shift, Span, Standing,
-  Stretch, Timeline,
+  Stretch, ThresholdChange, ThresholdChanges, Timeline,
 }
 import json
 
@@ -48,6 +48,15 @@ test "a caller can read a driver's stretches, changes and months" {
   ]
   expect timeline.months(range).map(month => month.coverage) == [:full, :partial, :not_employed]
   expect "{timeline.months(range)[0].month}" == "2027-02"
+}
+
+test "a caller can change the threshold from a set date, but not twice on one day" {
+  raise = ThresholdChange { from: on("2027-01-31"), weekly_hours: 35 }
+  policy = Policy { ..demo_policy(), threshold_changes: [raise] }
+  standing = Standing.of(policy, History.of([:hire(on("2027-01-01"))]), on("2027-01-01"))
+    else panic("the driver has been hired")
+  expect standing.outcomes[0].verdict == :open(155)
+  expect ThresholdChanges.of([raise, raise]) is none
 }
 
 test "a caller can tell why a call failed" {
