@@ -2,11 +2,11 @@
 // The model shares the library's types, and none of its logic.
 import random
 import time
-import ./average { Average, Hours, Shift }
+import ./average { Average, Hours, Shift, WeeklyHours }
 import ./calendar { Day, Span }
 import ./fleet { FleetReader }
 import ./history { Event, History }
-import ./policy { Newcomer, Period, Policy, Regular }
+import ./policy { Newcomer, Period, Policy, Regular, ThresholdChange }
 import ./report
 import ./standing { Outcome, Standing, Status, Verdict }
 import ./timeline { Change, Coverage, Month, State, Stretch, Timeline }
@@ -41,7 +41,29 @@ fn random_policy(edit rng: random.Rng) -> Policy {
       wait_months: rng.below(3),
       lock_months: 1 + rng.below(12),
     },
+    threshold_changes: random_changes(edit rng, measure_from),
   }
+}
+
+// A third of policies have none. Most changes fall within a day of where a period might end, and
+// their thresholds range across a seventh of each shift's hours.
+fn random_changes(edit rng: random.Rng, measure_from: Day) -> List<ThresholdChange> {
+  var changes = List<ThresholdChange>()
+  if rng.below(3) == 0 { return changes }
+  for _ in 0..=rng.below(12) {
+    any_day = diary_start + Day(rng.below(stated_days) - 40)
+    boundary = match rng.below(3) {
+      0 => months_after(measure_from, rng.below(72) - 48)
+      1 => next_first(any_day)
+      else => any_day
+    }
+
+    from = boundary - Day(rng.below(3))
+    if changes.any(change => change.from == from) { continue }
+    changes.push(ThresholdChange { from, weekly_hours: Hours.units(2000 + 50 * rng.below(33)) })
+  }
+
+  changes
 }
 
 // Returns one career twice over, as a diary and as shuffled events. Its hours stay near the
@@ -131,20 +153,32 @@ fn model_periods(policy: Policy, hired: Day, today: Day) -> List<Period> {
   periods
 }
 
+// Each change holds from its day until the next one's.
+fn model_threshold(policy: Policy, day: Day) -> WeeklyHours {
+  var threshold = policy.weekly_hours
+  for change in policy.threshold_changes.sorted_by(change => change.from) {
+    if day < change.from { break }
+    threshold = change.weekly_hours
+  }
+
+  threshold
+}
+
 fn model_outcome(policy: Policy, diary: [Entry], period: Period, today: Day) -> Outcome {
+  threshold = model_threshold(policy, period.measured.last)
   var hours: Hours = 0, days = 0
   for day in period.measured.first..=period.measured.last {
     entry = diary.get(Int(day - diary_start)) else Entry {}
     known_hours: Hours = if day <= today { entry.hours } else { 0 }
     is_on_leave = entry.on_leave_since is some(since) and since <= today
-    if is_on_leave and known_hours * 7 <= policy.weekly_hours { continue }
+    if is_on_leave and known_hours * 7 <= threshold { continue }
     hours += known_hours
     days += 1
   }
 
   var needed: Hours = 0
-  while (hours + needed + 1) * 7 < policy.weekly_hours * days { needed += 1 }
-  while (hours + needed) * 7 < policy.weekly_hours * days { needed += 0.01 }
+  while (hours + needed + 1) * 7 < threshold * days { needed += 1 }
+  while (hours + needed) * 7 < threshold * days { needed += 0.01 }
   verdict: Verdict = if today < period.measured.last {
     :open(needed)
   } else if needed == 0 {
@@ -392,6 +426,19 @@ test "a day is covered exactly when a roster offers it, and a past day keeps its
   past = Span { first: diary_start, last: today }
   later = today + Day(rng.below(diary_days))
   expect Timeline.of(policy, history, later)?.stretches(past) == timeline.stretches(past)
+}
+
+test "the order of the threshold changes makes no difference" (seed: u64) {
+  var rng = random.new(seed)
+  policy = random_policy(edit rng)
+  history = History.of(random_career(edit rng).1)
+  var threshold_changes: List<ThresholdChange> = copy policy.threshold_changes
+  rng.shuffle(edit threshold_changes)
+  shuffled = Policy { ..policy, threshold_changes }
+  today = diary_start + Day(rng.below(diary_days))
+  expect Standing.of(shuffled, history, today) == Standing.of(policy, history, today)
+  expect Timeline.of(shuffled, history, today)?.stretches(all_stated_days())
+    == Timeline.of(policy, history, today)?.stretches(all_stated_days())
 }
 
 fn csv_row(name: Str, event: Event) -> Text {

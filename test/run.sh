@@ -53,6 +53,25 @@ expect_rows 500 '^d[0-9]*[02468](,none){24}(,full){24}(,undecided){72}$'
 expect_rows 500 '^d[0-9]*[13579](,none){48}(,undecided){72}$'
 expect_rows 1001 ''
 
+# A threshold of 29 lets the odd drivers qualify too, and it's in force on just the last day of the
+# period that locks in 2027. There's a change for nearly every day of ten years, latest first.
+awk 'NR > 1 { print; next } {
+  printf "{\"threshold_changes\": [\n"
+  for (year = 2033; year >= 2024; year--)
+    for (month = 12; month >= 1; month--)
+      for (day = 28; day >= 1; day--) {
+        from = sprintf("%d-%02d-%02d", year, month, day)
+        printf "%s{\"from\": \"%s\", \"weekly_hours\": %d}\n", comma, from, from == "2026-10-14" ? 29 : 31
+        comma = ","
+      }
+  print "],"
+}' policy.json > changing.json
+"$PROGRAM" changing.json history.csv --on 2027-01-08 > out
+expect_rows 500 '^d[0-9]*[02468] +eligible through 2027-12-31 +2027-01-08 to 2027-12-31 +1316.51 '
+expect_rows 500 '^d[0-9]*[13579] +eligible through 2027-12-31 +2027-01-08 to 2027-12-31 +1316.97 '
+"$PROGRAM" changing.json history.csv --on 2027-01-08 --from 2024-01-01 --to 2033-12-31 --months > out
+expect_rows 1000 '^d[0-9]+(,none){36}(,full){12}(,undecided){72}$'
+
 # A second export of the same 720,000 shifts stays under 24 hours a day. One long shift more doesn't.
 { cat history.csv; grep ,shift, history.csv; echo d777,shift,2026-12-20,10.99,; } > doubled.csv
 status=0
