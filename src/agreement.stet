@@ -225,7 +225,7 @@ proof fn replays_agree(
       later_history,
       known,
       before[i].period.measured,
-      policy.weekly_hours,
+      policy.threshold_for(before[i].period),
     )
   }
 

@@ -2,8 +2,14 @@
 // work during leave earns none.
 part of standing
 
-// A driver who works a seventh of the threshold or less on a day of leave has the same standing,
-// down to each period's average, as if they hadn't worked that day.
+// Whether a day's work is a seventh of a period's threshold or less, or is outside the period.
+pub spec fn is_light_for(period: Period, policy: Policy, history: History, day: Day) -> Bool {
+  not period.measured.has(day)
+    or worked_on(Int(day), history.shifts) * 7 <= policy.threshold_for(period).units
+}
+
+// A period for which the work on a day of leave is light comes out as if the driver hadn't worked
+// that day, down to its average. If it's light for all of their periods, so does their standing.
 pub proof fn light_work_on_leave_changes_nothing(
   policy: Policy,
   today: Day,
@@ -11,21 +17,94 @@ pub proof fn light_work_on_leave_changes_nothing(
   resting: History,
   day: Day,
 ) {
-  require is_on_leave(Int(day), history.leaves),
-    worked_on(Int(day), history.shifts) * 7 <= policy.weekly_hours.units
+  require is_on_leave(Int(day), history.leaves)
   require resting.spells == history.spells, is_permutation(resting.leaves, history.leaves)
   require is_permutation(resting.shifts, history.shifts.filter(shift => shift.day != day))
 
-  claim if Standing.of(policy, history, today) returns standing {
+  claim if Standing.of(policy, history, today) returns some(standing) {
+    Standing.of(policy, resting, today) returns some(other) and every outcome in standing.outcomes {
+      if is_light_for(outcome.period, policy, history, day) { other.outcomes.has(outcome) }
+    }
+  }
+
+  claim if Standing.of(policy, history, today) returns standing
+      and (standing is not some(told)
+        or every outcome in told.outcomes { is_light_for(outcome.period, policy, history, day) }) {
     Standing.of(policy, resting, today) returns same and same == standing
   }
 
+  if history.service_start(today, policy.break_weeks) is some(hired) {
+    spec until = history.departed_by(today) else today
+    light_work_changes_no_outcome(policy, history, resting, day, hired, until)
+    prove every before: List<Outcome>, after: List<Outcome> {
+      if agree_where_light(before, after, policy, history, day) {
+        agree_where_light(finished_of(before), finished_of(after), policy, history, day)
+      }
+    } by {
+      finished_periods_agree(before, after, policy, history, day)
+    }
+  }
+}
+
+proof fn light_work_changes_no_outcome(
+  policy: Policy,
+  history: History,
+  resting: History,
+  day: Day,
+  hired: Day,
+  today: Day,
+) {
+  require is_on_leave(Int(day), history.leaves), is_permutation(resting.leaves, history.leaves)
+  require is_permutation(resting.shifts, history.shifts.filter(shift => shift.day != day))
+
+  claim if replay(policy, history, hired, today) returns before {
+    replay(policy, resting, hired, today) returns after
+      and agree_where_light(before, after, policy, history, day)
+  }
+
   prove every period: Period {
-    every date: Day {
-      judge(policy, history, period, date) == judge(policy, resting, period, date)
+    if is_light_for(period, policy, history, day) {
+      judge(policy, history, period, today) == judge(policy, resting, period, today)
     }
   } by {
-    light_work_changes_no_average(history, resting, day, period.measured, date, policy.weekly_hours)
+    light_work_changes_no_average(
+      history,
+      resting,
+      day,
+      period.measured,
+      today,
+      policy.threshold_for(period),
+    )
+  }
+}
+
+// Whether the same periods are open in both, and those for which the work is light are alike.
+pub spec fn agree_where_light(
+  a: [Outcome],
+  b: [Outcome],
+  policy: Policy,
+  history: History,
+  day: Day,
+) -> Bool {
+  a.size == b.size and every i in 0..a.size {
+    (a[i].verdict is :open(_)) == (b[i].verdict is :open(_))
+      and if is_light_for(a[i].period, policy, history, day) { a[i] == b[i] }
+  }
+}
+
+proof fn finished_periods_agree(
+  a: [Outcome],
+  b: [Outcome],
+  policy: Policy,
+  history: History,
+  day: Day,
+) {
+  require agree_where_light(a, b, policy, history, day)
+
+  claim agree_where_light(finished_of(a), finished_of(b), policy, history, day)
+
+  if a.size > 0 {
+    finished_periods_agree(a[..a.size - 1], b[..b.size - 1], policy, history, day)
   }
 }
 
@@ -38,7 +117,7 @@ proof fn light_work_changes_no_average(
   threshold: WeeklyHours,
 ) {
   require is_on_leave(Int(day), history.leaves),
-    worked_on(Int(day), history.shifts) * 7 <= threshold.units
+    not span.has(day) or worked_on(Int(day), history.shifts) * 7 <= threshold.units
   require is_permutation(resting.leaves, history.leaves)
   require is_permutation(resting.shifts, history.shifts.filter(shift => shift.day != day))
 
@@ -180,12 +259,14 @@ proof fn more_keeps_a_period_qualified(
 
   claim if qualifies(policy, history, period, today) { qualifies(policy, more, period, today) }
 
+  spec threshold = policy.threshold_for(period)
+
   // Each average is a sum over its days, so the two are compared a day at a time.
-  surpluses_add_up(period.measured, history.shifts, history.leaves, policy.weekly_hours)
-  surpluses_add_up(period.measured, more.shifts, more.leaves, policy.weekly_hours)
+  surpluses_add_up(period.measured, history.shifts, history.leaves, threshold)
+  surpluses_add_up(period.measured, more.shifts, more.leaves, threshold)
   sum_le(
     period.measured.each_day(),
-    day => surplus_on(day, history.shifts, history.leaves, policy.weekly_hours),
-    day => surplus_on(day, more.shifts, more.leaves, policy.weekly_hours),
+    day => surplus_on(day, history.shifts, history.leaves, threshold),
+    day => surplus_on(day, more.shifts, more.leaves, threshold),
   )
 }

@@ -166,7 +166,7 @@ proof fn earned_days_stay_earned(
       later_history,
       today,
       before[i].period.measured,
-      policy.weekly_hours,
+      policy.threshold_for(before[i].period),
     )
   }
 }

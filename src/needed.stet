@@ -20,7 +20,7 @@ pub spec fn Report.counted_since(self, earlier: Report, period: Period, policy: 
   period.measured.each_day()
     .sum(
       day => if day > Int(earlier.today)
-          and not is_left_out(day, @history.shifts, @history.leaves, policy.weekly_hours) {
+          and not is_left_out(day, @history.shifts, @history.leaves, policy.threshold_for(period)) {
         worked_on(day, @history.shifts)
       } else {
         0
@@ -98,7 +98,7 @@ proof fn enough_then_is_enough_now(
   }
 
   spec span = period.measured
-  spec threshold = policy.weekly_hours
+  spec threshold = policy.threshold_for(period)
   spec known = before.history.shifts_by(before.today)
   spec begun = before.history.leaves_by(before.today)
   the_same_is_known(before.history, after.history, before.today)
@@ -131,7 +131,7 @@ proof fn too_little_then_is_too_little_now(
   }
 
   spec span = period.measured
-  spec threshold = policy.weekly_hours
+  spec threshold = policy.threshold_for(period)
   spec known = before.history.shifts_by(before.today)
   spec begun = before.history.leaves_by(before.today)
   the_same_is_known(before.history, after.history, before.today)

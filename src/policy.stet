@@ -33,7 +33,11 @@ fn have_different_days(changes: [ThresholdChange]) -> Bool {
   }
 
   var days = Set<Day>()
-  for change in changes {
+  for at, change in changes {
+    invariant every day: Day {
+      days.has(day) == any i in 0..at { changes[i].from == day }
+    }
+
     if days.has(change.from) { return false }
     days.add(change.from)
   }

@@ -58,7 +58,7 @@ proof fn lost_days_stay_lost(
       later_history,
       today,
       before[i].period.measured,
-      policy.weekly_hours,
+      policy.threshold_for(before[i].period),
     )
   }
 
