@@ -264,3 +264,62 @@ pub proof fn a_day_has_one_state(timeline: Timeline, range: Span, other_range: S
     }
   }
 }
+
+// Every form of statement is read from these days, so the order changes none of them.
+pub proof fn the_order_of_changes_changes_no_state(
+  policy: Policy,
+  reordered: Policy,
+  history: History,
+  today: Day,
+  day: Day,
+  state: State,
+) {
+  require is_reordering(policy, reordered)
+
+  claim if Timeline.of(policy, history, today) returns timeline
+      and Timeline.of(reordered, history, today) returns other {
+    (timeline is some(stated) and stated.says(day, state))
+      == (other is some(restated) and restated.says(day, state))
+  }
+
+  prove every was: State, now: State {
+    if is_state(was, policy, history, today, day)
+        and is_state(now, reordered, history, today, day) {
+      was == now
+    }
+  } by {
+    reordered_states_agree(policy, reordered, history, today, day, was, now)
+  }
+}
+
+proof fn reordered_states_agree(
+  policy: Policy,
+  reordered: Policy,
+  history: History,
+  today: Day,
+  day: Day,
+  was: State,
+  now: State,
+) {
+  require is_reordering(policy, reordered)
+  require is_state(was, policy, history, today, day), is_state(now, reordered, history, today, day)
+
+  claim was == now
+
+  prove every period: Period {
+    policy.threshold_for(period) == reordered.threshold_for(period)
+  } by {
+    a_threshold_ignores_order_and_later_changes(policy, reordered, period)
+  }
+
+  if history.service_start(min(day, today), policy.break_weeks) is some(start)
+      and not history.is_away_on(day, today) {
+    prove every end: Day, outcomes: List<Outcome> {
+      if min(day, today) <= end <= today and is_replay(outcomes, reordered, history, start, end) {
+        was == state_among(outcomes, day)
+      }
+    } by {
+      any_replay_gives_the_state(policy, history, today, day, was, start, end, outcomes)
+    }
+  }
+}

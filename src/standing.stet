@@ -9,9 +9,11 @@ import ./history {
   is_employed_on, is_fresh_start, only_a_departure_ends_employment, past_days_are_known,
   service_goes_on, service_runs_from_the_latest_fresh_start, staying_on_is_no_break, stays_on_after,
 }
-import ./policy { Period, Policy, added_periods_lock_later, periods_are_only_added }
+import ./policy {
+  Period, Policy, ThresholdChange, added_periods_lock_later, periods_are_only_added,
+}
 
-part lock, needed, waiting, leave, departure
+part lock, needed, waiting, leave, departure, thresholds
 
 // An open period is still being measured, and takes `needed` more hours to qualify, on days outside
 // the leave that has begun.

@@ -8,10 +8,10 @@ import ./history {
   only_a_departure_ends_employment, past_employment_is_settled,
   service_runs_from_the_latest_fresh_start,
 }
-import ./policy { Policy, added_periods_lock_later, periods_are_only_added }
+import ./policy { Period, Policy, added_periods_lock_later, periods_are_only_added }
 import ./standing {
-  Outcome, Standing, finished_of, is_earned, is_replay, locked_days, periods_of, replay,
-  the_past_is_settled,
+  Outcome, Standing, a_threshold_ignores_order_and_later_changes, finished_of, is_earned,
+  is_reordering, is_replay, locked_days, periods_of, replay, the_past_is_settled,
 }
 
 part states, agreement
