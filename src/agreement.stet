@@ -308,8 +308,6 @@ proof fn reordered_states_agree(
 
   prove every period: Period {
     policy.threshold_for(period) == reordered.threshold_for(period)
-  } by {
-    a_threshold_ignores_order_and_later_changes(policy, reordered, period)
   }
 
   if history.service_start(min(day, today), policy.break_weeks) is some(start)

@@ -21,7 +21,7 @@ pub spec fn agree_through(a: Policy, b: Policy, today: Day) -> Bool {
   }
 }
 
-pub proof fn a_threshold_ignores_order_and_later_changes(a: Policy, b: Policy, period: Period) {
+proof fn a_threshold_ignores_order_and_later_changes(a: Policy, b: Policy, period: Period) {
   require agree_through(a, b, period.measured.last)
 
   claim a.threshold_for(period) == b.threshold_for(period)

@@ -10,8 +10,8 @@ import ./history {
 }
 import ./policy { Period, Policy, added_periods_lock_later, periods_are_only_added }
 import ./standing {
-  Outcome, Standing, a_threshold_ignores_order_and_later_changes, finished_of, is_earned,
-  is_reordering, is_replay, locked_days, periods_of, replay, the_past_is_settled,
+  Outcome, Standing, finished_of, is_earned, is_reordering, is_replay, locked_days, periods_of,
+  replay, the_past_is_settled,
 }
 
 part states, agreement
