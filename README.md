@@ -73,21 +73,27 @@ Stretches and months leave out a driver who's employed on no day of the range. C
 
 ## The policy
 
-A JSON file, with every field required. The demo's periods are short, to keep its history small. This one is more usual:
+A JSON file, with every field required but `threshold_changes`. The demo's periods are short, to keep its history small. This one is more usual:
 
 ```json
 {
   "weekly_hours": 30,
   "break_weeks": 13,
   "regular": {"measure_from": "2025-10-15", "measure_months": 12, "lock_from": "2027-01-01", "lock_months": 12},
-  "newcomer": {"measure_from": "hire_day", "measure_months": 12, "wait_months": 1, "lock_months": 12}
+  "newcomer": {"measure_from": "hire_day", "measure_months": 12, "wait_months": 1, "lock_months": 12},
+  "threshold_changes": [{"from": "2027-07-01", "weekly_hours": 32}]
 }
 ```
 
-- `weekly_hours` is the average that earns coverage.
+- `weekly_hours` is the threshold, the average that earns coverage. It's 0 to 168, with up to two decimal places.
 - `break_weeks` is how long a driver has to be away to be rehired as a newcomer.
 - `regular` gives any one of the company's periods. The others repeat every `lock_months`, before and after it.
 - `newcomer` measures from `hire_day`, or from the `first_of_month` on or after it. Its lock begins on the first of the month after the measuring ends, plus `wait_months`.
+- `threshold_changes` puts each entry's `weekly_hours` in force from its `from` day until the next entry's. Before the earliest, the policy's own is in force. Entries may be in any order. A wrong one, or two with the same `from`, refuses the policy.
+
+**A period is held to the threshold that's in force on its last measured day,** for all of its days. That decides who qualifies, the hours needed, and which days of leave are left out. Above, the period that ends on 2026-10-14 is held to 30, and its lock stands through 2027. The one that ends on 2027-10-14 is held to 32, and its hours needed say so even in a report from before July.
+
+So enter a change as soon as it's announced, since it alters the hours needed in any period that will end on or after its day. Leave it in the list once its day has passed, and leave `weekly_hours` as it was. Editing that instead would judge finished periods again.
 
 ## The history
 
@@ -101,7 +107,7 @@ ana,protected_leave,2026-11-10,,2026-12-04
 ana,departure,2026-12-18,,
 ```
 
-A day of protected leave is left out of an average, along with its hours, if its shifts come to a seventh of `weekly_hours` or less. If they come to more, it counts as an ordinary day. At 30 a week, 4.28 hours are left out, and 4.29 count.
+A day of protected leave is left out of an average, along with its hours, if its shifts come to a seventh of the period's threshold or less. If they come to more, it counts as an ordinary day. At 30 a week, 4.28 hours are left out, and 4.29 count.
 
 ## Limits
 
@@ -113,6 +119,8 @@ A day of protected leave is left out of an average, along with its hours, if its
 ## The library
 
 `Standing.of(policy, History.of(events), day)` gives one driver's status, their offers of coverage, and each period's outcome. It reads no files and no clock. [benefits.stet](benefits.stet) lists the types that a caller gets.
+
+A `Policy` may have `threshold_changes: [ThresholdChange { from, weekly_hours }]`. Building one with two changes from the same day panics, so check a list from outside with `ThresholdChanges.of(list)`, which returns none for that.
 
 `Timeline.of(policy, history, day)` gives the state of each of a driver's days. Its `stretches(range)`, `changes(range)` and `months(range)` are the three forms of a statement. They take any range: `months` judges each month that it touches on all of that month's days. They don't leave a driver out, so ask `is_employed_during(range)` for that. A month that prints as `part`, `none` or nothing is `:partial`, `:uncovered` or `:not_employed`.
 
@@ -126,7 +134,7 @@ To use it in another Stet project, run `stet add DIR fleet/benefits` there, with
 
 | In src/ | | Its proofs |
 |-|-|-|
-| standing | Decides a standing | lock, needed, waiting, leave, departure |
+| standing | Decides a standing | lock, needed, waiting, leave, departure, thresholds |
 | timeline | Gives each day a state | states, agreement |
 | policy | Thresholds, and the periods that a driver is measured over | schedule |
 | history | One driver's events, checked against each other | employment, consistency |
@@ -148,9 +156,14 @@ The proofs run from the events that `History.of` is given to the standing that `
 - A regular period that has begun applies exactly when the driver was hired by its first day, counting from their latest fresh start. Nothing before that hire is measured.
 - From a driver's first lock until the report's date, every day is in the lock of a period that has finished (7).
 
+**The threshold**
+- A period's threshold is that of the latest change that's dated by its last measured day, or the policy's own if there's none (14). That's "the threshold" in all that follows.
+- The order of the changes makes no difference to a standing, or to any day's state (15).
+- Entering or withdrawing a change that's dated after a report leaves that report's status and offered days as they were.
+
 **A standing**
 - A day is left out, with its hours, exactly when it's in protected leave and its shifts come to a seventh of the threshold or less. A period qualifies exactly when it has finished, and the hours of its other days × 7 reach the threshold × the number of those days. Nothing is rounded, and overlapping leave counts once (3, 4).
-- Working a seventh of the threshold or less on a day of leave gives the same standing as not working that day, down to each period's average (9).
+- Working a seventh of a period's threshold or less on a day of leave gives that period the same average and result as not working that day. If that's so for each period that measures the day, the whole standing is the same (9).
 - With the same shifts, more leave never takes away an offered day. With the same leave, more hours on any days never do (3, 10).
 - A driver who hasn't departed is offered exactly the days, from the report's date on, that are in the lock of some period that qualified. So an overlap favors the driver (2).
 - A driver who has departed is offered nothing after their last day, even by a report on that day (5). Their periods are exactly those that had finished by then.
@@ -177,8 +190,8 @@ The claims that compare two dates all suppose that the policy and the past event
 ## What's only tested
 
 - Reading the CSV and printing the roster are tested by examples, and against a day-by-day model on random fleets, from shuffled rows to printed cells.
-- The same model checks whole standings, stretches, changes and months on random policies and careers.
+- The same model checks whole standings, stretches, changes and months on random policies and careers, with and without threshold changes.
 - Printing a statement, which drivers it leaves out, and which ranges are refused are tested by examples.
-- Reading the policy, the table that `--driver` prints, exit codes, and which day and reason a refusal names are tested by examples. A simulation checks that a failed read or write never passes for a whole roster or statement. A script runs the built command on 1,000 drivers and 720,000 shifts, for the roster and for ten years of each form.
+- Reading the policy, the table that `--driver` prints, exit codes, and which day and reason a refusal names are tested by examples. A simulation checks that a failed read or write never passes for a whole roster or statement. A script runs the built command on 1,000 drivers and 720,000 shifts, for the roster and for ten years of each form, and again with 3,360 threshold changes.
 
-The ranges of a policy's numbers and a shift's hours, and that a regular lock begins after its measuring ends, are checked at run time, as each is read or built.
+The ranges of a policy's numbers and a shift's hours, that a regular lock begins after its measuring ends, and that no two threshold changes have the same day, are checked at run time, as each is read or built.

@@ -18,7 +18,8 @@ pub data Policy {
   threshold_changes: ThresholdChanges = [],
 }
 
-pub Policy is Json
+// A policy with no changes is written without the field.
+pub Policy is Json { omits_defaults = true }
 
 // A threshold that's in force on `from`, and until the next change's day.
 pub data ThresholdChange { from: Day, weekly_hours: WeeklyHours }

@@ -69,3 +69,11 @@ test "a caller can tell why a call failed" {
   expect Standing.of(demo_policy(), History.of([:hire(late)]), late) fails OutsideCalendar {}
   expect Timeline.of(demo_policy(), History.of([:hire(late)]), late) fails OutsideCalendar {}
 }
+
+test "a policy is written with its changes only if it has some" {
+  expect not json.encode(demo_policy()).contains("threshold_changes")
+
+  raise = ThresholdChange { from: on("2027-07-01"), weekly_hours: 32 }
+  policy = Policy { ..demo_policy(), threshold_changes: [raise] }
+  expect json.decode_strict<Policy>(json.encode(policy)) == policy
+}
