@@ -79,7 +79,7 @@ proof fn light_work_changes_no_outcome(
 }
 
 // Whether the same periods are open in both, and those for which the work is light are alike.
-pub spec fn agree_where_light(
+spec fn agree_where_light(
   a: [Outcome],
   b: [Outcome],
   policy: Policy,
