@@ -146,6 +146,10 @@ To use it in another Stet project, run `stet add DIR fleet/benefits` there, with
 
 The proofs run from the events that `History.of` is given to the standing that `Standing.of` returns, and to a timeline's stretches, changes and months, for every policy and date. The numbers are those of the rules in [NOTES.md](NOTES.md).
 
+Two limits apply throughout:
+- A report counts only the events that have begun by its date. So an offer can run past a departure that's already entered for a later day.
+- A rule that compares two dates supposes that the policy, with its threshold changes, and the past events are the same on both. Nothing is saved between runs, so editing either can change what a driver was told.
+
 **The history**
 - It holds exactly the events that were given, in whatever order, and identical shifts all count.
 - It's refused exactly when its events contradict each other: a hire while employed, a shift, leave or departure while not employed, or more than 24 hours on one date (8).
@@ -153,39 +157,40 @@ The proofs run from the events that `History.of` is given to the standing that `
 
 **The periods**
 - Every period's measured and locked dates are the ones that the policy describes, including short months and a newcomer's extended lock.
-- A regular period that has begun applies exactly when the driver was hired by its first day, counting from their latest fresh start. Nothing before that hire is measured.
-- From a driver's first lock until the report's date, every day is in the lock of a period that has finished (7).
+- A driver's periods count from their latest fresh start, which is their first hire or the rehire at which they started over. Nothing before it is measured, and no earlier lock carries over.
+- A regular period that has begun applies exactly when that fresh start was on or before its first day.
+- From the first lock after that fresh start until the report's date, every day employed is in the lock of a period that has finished (7).
 
 **The threshold**
-- A period's threshold is that of the latest change that's dated by its last measured day, or the policy's own if there's none (14). That's "the threshold" in all that follows.
+- A period's threshold is that of the latest change that's dated on or before its last measured day, or the policy's own if there's none (14). That's "the threshold" in all that follows.
 - The order of the changes makes no difference to a standing, or to any day's state (15).
-- Entering or withdrawing a change that's dated after a report leaves that report's status and offered days as they were.
+- Entering or withdrawing a change that's dated after a report leaves that report's status and offered days as they were. It can alter the hours needed.
 
 **A standing**
-- A day is left out, with its hours, exactly when it's in protected leave and its shifts come to a seventh of the threshold or less. A period qualifies exactly when it has finished, and the hours of its other days × 7 reach the threshold × the number of those days. Nothing is rounded, and overlapping leave counts once (3, 4).
+- A day is left out, with its hours, exactly when it's in protected leave and its shifts come to a seventh of the threshold or less. Overlapping leave counts once (3).
+- A period qualifies exactly when it has finished, and the weekly average of the days that aren't left out reaches the threshold, with nothing rounded (4). If every day is left out, it qualifies with no hours.
 - Working a seventh of a period's threshold or less on a day of leave gives that period the same average and result as not working that day. If that's so for each period that measures the day, the whole standing is the same (9).
 - With the same shifts, more leave never takes away an offered day. With the same leave, more hours on any days never do (3, 10).
 - A driver who hasn't departed is offered exactly the days, from the report's date on, that are in the lock of some period that qualified. So an overlap favors the driver (2).
 - A driver who has departed is offered nothing after their last day, even by a report on that day (5). Their periods are exactly those that had finished by then.
-- "Eligible through" is the end of the current run of earned days. "Not eligible through" is the day before the first lock that has been earned or is still being measured.
-- "Hours needed" is the least that would qualify if it were worked outside the leave that has begun, given the shifts so far (6). A shown average is rounded down.
-- The two calls never panic, and `Standing.of` always ends. It can fail only on a date that's within a few of the policy's periods of the end of the year 9999.
+- "Eligible through" is the end of the current run of earned days. "Not eligible through" is the day before the next lock that has been earned or is still being measured.
+- "Hours needed" is the least that would qualify if it were worked outside the leave that has begun, given the shifts so far (6). There may be too few days left to work it. A shown average is rounded down.
+- `History.of` and `Standing.of` never panic, and `Standing.of` always ends. It can fail only on a date that's within a few of the policy's periods of the end of the year 9999.
 
 **From one report to a later one,** whatever events come after the first, as long as the driver is still employed at the end of the later date and hasn't started over:
 - Every day that was offered and hasn't passed is still offered, and an "eligible through" date that hasn't passed is never brought forward (1). A driver who has no departure always meets the conditions, however little they work.
 - A driver who was "not eligible through" a date isn't eligible on any day up to it.
-- A driver who works the hours needed in what's left of the period, on days outside the leave that had begun, qualifies, and is offered what's left of its lock. One who works any less, even with their long days on leave added, falls short, unless new leave has begun in that period (6).
+- A driver who works the hours needed by the period's end, on days outside the leave that had begun, qualifies, and is offered what's left of its lock (6).
+- One who works any less falls short, unless new leave has begun in that period. Hours on a day of leave that isn't left out count as work here.
 
 If the later date is the driver's last day, that day is still offered if it was before.
 
 **A timeline**
-- Every day from the first known hire has the first state that fits, and no earlier day has any. The locks of the regular periods that haven't begun are taken to be all the days after the last lock that a standing lists for a regular period.
+- Every day from the first known hire has the first state that fits in the table under Statements, and no earlier day has any. Days past the last regular lock that a standing lists are taken to be in the locks of periods still to come.
 - A day up to the timeline's date is covered exactly when that day's own standing offers it. A later day is covered exactly when the standing on that date offers it (11).
 - A day up to that date keeps its state in every later timeline, whatever events begin afterward (12). It's never undecided, and it's departed exactly when the driver wasn't employed on it.
 - A range's stretches are exactly its days, in order, in the longest runs of one state. Its changes and months are exactly those that the same days give. So no state depends on the range or the form (13).
 - `Timeline.of` never panics, and always ends. Like `Standing.of`, it can fail only near the end of the year 9999.
-
-The claims that compare two dates all suppose that the policy and the past events are the same on both. Nothing is saved between runs, so changing either can change what a driver was told.
 
 ## What's only tested
 
