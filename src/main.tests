@@ -710,3 +710,23 @@ test "a wrong change is refused, and its field is named" with scenarios {
     expect run_command(demo) == failure(1, "policy.json: \"threshold_changes{path}\": {reason}")
   })
 }
+
+const in_march = "policy.json history.csv --on 2027-03-15"
+
+// A hire on 2027-02-01, and just the 120 hours that February takes.
+fn just_enough(name: Str) -> List<Text> { hired(name) + month_of_work(name, "2027-02", 120) }
+
+fn write_noted_history(rows: [Text], notes: [Str]) {
+  lines = List.filled_by(rows.size, at => "{rows[at]},{notes.get(at) else ""}\n")
+  write_file("history.csv", "driver,event,date,hours,through,note\n{lines.join("")}")
+}
+
+test "two ditto marks are refused, at the row that has the first" with scenarios {
+  with_tool(() => {
+    write_noted_history(just_enough("ana"), ["", "airport", `"`, `"`])
+    expect run_command(in_march) == failure(
+      1,
+      "history.csv: line 4: a quote isn't closed on its line, and a cell can't have a line break",
+    )
+  })
+}
