@@ -1,3 +1,4 @@
+import random
 import ./helpers { departure, hire, leave_over, shift_on }
 
 const header = "driver,event,date,hours,through"
@@ -73,4 +74,42 @@ test refusal {
   "ana,protected_leave,2027-01-05,8,2027-01-06" => "line 3: {EventName.protected_leave.usage}"
   "ana,protected_leave,2027-01-05,,2027-01-04"  => "line 3: {EventName.protected_leave.usage}"
   "anna,shift,2027-01-04,8,"                    => "driver anna: a shift while not employed, on 2027-01-04"
+}
+
+test "no line is lost inside another row, whatever its ignored cells hold" (seed: u64) {
+  var rng = random.new(seed)
+  cells: List<Str> = ["", "", "", "", "x", `"`, `"`, `"x`, `x"`, `""`, `"x, ""y"""`]
+  endings: List<Str> = ["\n", "\n", "\r\n", "\n\n", "\r"]
+  for _ in 0..100 {
+    names = List.filled_by(1 + rng.below(3), at => "d{at}")
+    var text = ""
+    for line in ["{header}"] + names.map(name => "{name},hire,2027-01-04,,") {
+      text.add("{cells[rng.below(cells.size)]},{line},{cells[rng.below(cells.size)]}")
+      text.add(endings[rng.below(endings.size)])
+    }
+
+    drivers = read_fleet(text) catch _ { continue }
+    expect drivers.map(driver => driver.name) == names
+  }
+}
+
+test "a line break is refused in any quoted cell, and the same quotes without it are fine" {
+  var rows: List<List<Text>> = [
+    ["driver", "event", "date", "hours", "through", `note, ""free""`],
+    ["ana", "hire", "2027-01-04", "", "", `airport, then ""depot""`],
+    ["ana", "shift", "2027-01-04", "8", "", `""`],
+  ]
+  expect read_fleet(double_spaced(rows))[0].history
+    == History.of([hire("2027-01-04"), shift_on("2027-01-04", 8)])
+
+  at = each(0..3)
+  rows[at][each(0..6)].add(each("\n", "\r\n", "\r", "\n\n"))
+  expect read_fleet(double_spaced(rows)) fails :bad_row(line, reason)
+    and line == 2 * (at + 1)
+    and reason.contains("line break")
+}
+
+// Quotes every cell, and puts a blank line before each row.
+fn double_spaced(rows: [List<Text>]) -> Text {
+  rows.map(cells => "\n\"{cells.join(`","`)}\"\n").join("")
 }
