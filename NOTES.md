@@ -23,6 +23,7 @@ SPEC.md is a short brief. Where it's silent, the program follows the look-back m
 13. **A day has one state.** It doesn't depend on the range or form that I ask for.
 14. **A period has one threshold.** It's the one in force on the period's last measured day, whatever the report's date. So a change never reaches a period that finished before it, and a policy with no changes holds every period to its own `weekly_hours`.
 15. **The order of the threshold changes makes no difference** to any answer.
+16. **No line of an accepted history is lost inside another row.**
 
 ## Other rules
 - An average is the hours that count over the period's weeks, where a week is seven days that aren't left out.
@@ -46,6 +47,7 @@ SPEC.md is a short brief. Where it's silent, the program follows the look-back m
 - A period that would begin on a day that its month lacks begins on that month's last day.
 - One bad row refuses the whole history, whatever its date. So does a hire while employed, or a shift, leave or departure while not employed. That includes leave that runs past a departure.
 - So does a date on which one driver's shifts add up to more than 24.00, even a day of leave. The refusal names that driver's earliest contradiction.
+- A lone CR inside a quoted cell counts as a line break, since it could hide a row too.
 - Names are compared exactly, apart from spaces around them.
 - A statement knows nothing of a hire or departure after `--on`. So a driver who has left is `departed` from then on, and any other is taken to stay.
 - A driver who's rehired the day after their last has no `departed` day, and their stretch runs on.

@@ -107,6 +107,8 @@ ana,protected_leave,2026-11-10,,2026-12-04
 ana,departure,2026-12-18,,
 ```
 
+Other columns are ignored. A quoted cell may have commas and doubled quotes, but each row has to fit on one line. A line break inside quotes refuses the history, in any column or the header, and the refusal names the line on which that row begins.
+
 A day of protected leave is left out of an average, along with its hours, if its shifts come to a seventh of the period's threshold or less. If they come to more, it counts as an ordinary day. At 30 a week, 4.28 hours are left out, and 4.29 count.
 
 ## Limits

@@ -53,27 +53,20 @@ pub fn FleetReader.new() -> FleetReader {
   FleetReader { rows: csv.named_line_reader(','), events: Map() }
 }
 
-pub fn FleetReader.add_line(edit self, line: [u8]) { @accept(@rows.add_line(line)) }
+// Takes a line without its ending. A row has to fit on one line, or two stray quotes could swallow
+// the rows between them.
+pub fn FleetReader.add_line(edit self, line: [u8]) {
+  claim if succeeds { not @rows.is_mid_row() }
 
-// Returns the drivers, sorted by name.
-pub fn FleetReader.finish(take self) -> List<Driver> {
-  @accept(@rows.end())
-  @check_header()
-
-  var drivers = List<Driver>()
-  for name, events in take @events {
-    history = History.of(events) catch e { fail FleetError.bad_history(name, e) }
-    drivers.push(Driver { name, history })
-  }
-
-  drivers.sort_by(driver => driver.name[..])
-  drivers
-}
-
-fn FleetReader.accept(edit self, progress: csv.LineResult) {
-  match progress {
-    :need_input => {}
+  match @rows.add_line(line) {
     :invalid(kind) => fail FleetError.bad_row(@rows.error_line(), "{kind.message()}")
+
+    // A lone CR is a line break too, and the CSV reader only refuses one that's outside quotes.
+    _ if @rows.is_mid_row() or line.has('\r') => fail FleetError.bad_row(
+      @rows.line,
+      "a quote isn't closed on its line, and a cell can't have a line break",
+    )
+    :need_input => {}
     :row => {
       if @events.is_empty() { @check_header() }
       row = @rows.decode<Row>(csv.RecordOptions { trim_cells: true }) catch e {
@@ -85,6 +78,20 @@ fn FleetReader.accept(edit self, progress: csv.LineResult) {
       @events.get_or_insert(row.driver, []).push(event)
     }
   }
+}
+
+// Returns the drivers, sorted by name.
+pub fn FleetReader.finish(take self) -> List<Driver> {
+  @check_header()
+
+  var drivers = List<Driver>()
+  for name, events in take @events {
+    history = History.of(events) catch e { fail FleetError.bad_history(name, e) }
+    drivers.push(Driver { name, history })
+  }
+
+  drivers.sort_by(driver => driver.name[..])
+  drivers
 }
 
 fn FleetReader.check_header(self) {

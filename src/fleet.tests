@@ -62,7 +62,9 @@ test refusal {
   "ana,vacation,2027-01-04,,"                   => "line 3: event must be one of the allowed values (hire, shift, protected_leave, departure)"
   " ,hire,2027-01-04,,"                         => "line 3: driver can't be blank"
   "ana,shift,2027-01-04"                        => "line 3: a row has a different number of cells than the header"
-  "\"ana,shift,2027-01-04,8,"                   => "line 3: a quote isn't closed"
+  "\"ana,shift,2027-01-04,8,"                   => "line 3: a quote isn't closed on its line, and a cell can't have a line break"
+  "ana,shift,2027-01-04,8\","                   => "line 3: an unquoted cell contains a quote"
+  "ana,shift,2027-01-04,8,\rx"                  => "line 3: a CR isn't followed by an LF"
   "ana,shift,2027-01-04,,"                      => "line 3: a shift needs hours, and takes no through date"
   "ana,departure,2027-01-04,8,"                 => "line 3: a departure takes neither hours nor a through date"
   "bo,hire,2027-01-04,8,"                       => "line 3: {EventName.hire.usage}"

@@ -449,7 +449,7 @@ test "a last day is employed, and a driver who's employed on no day has no stret
 
 test "a statement quotes a name only where CSV needs it" with scenarios {
   with_tool(() => {
-    name = each("Zoë O'Neil", "=1+1", "-", `"a ""b"""`, "\"a\nb\"")
+    name = each("Zoë O'Neil", "=1+1", "-", `"a ""b"""`)
     write_history(["{name},hire,2027-02-01,,"])
     expect run_command("{demo} --from 2027-02-01 --to 2027-02-01")
       == printed("driver,from,through,state\n{name},2027-02-01,2027-02-01,waiting")
