@@ -730,3 +730,15 @@ test "two ditto marks are refused, at the row that has the first" with scenarios
     )
   })
 }
+
+test "a rehire under a look-alike name is refused, and both names are given" with scenarios {
+  with_tool(() => {
+    name = each("Ana", "ana\u{a0}")
+    write_history(just_enough("ana") + ["ana,departure,2027-03-05,,", "{name},hire,2027-03-10,,"])
+    expect run_command("{in_march} {each("", "--driver ana")}") == failure(
+      1,
+      "history.csv: drivers \"ana\" and \"{name}\" differ only in capitals, or in the spaces or"
+        + " no-break spaces around them",
+    )
+  })
+}
