@@ -9,10 +9,12 @@ fn read_fleet(text: Str) -> List<Driver> {
   reader.finish()
 }
 
-fn refusal(row: Text) -> Text {
-  _ = read_fleet("{header}\nana,hire,2027-01-04,,\n{row}") catch e { return "{e}" }
+fn refusal_of(text: Str) -> Text {
+  _ = read_fleet(text) catch e { return "{e}" }
   "accepted"
 }
+
+fn refusal(row: Text) -> Text { refusal_of("{header}\nana,hire,2027-01-04,,\n{row}") }
 
 test "rows in any order are gathered by driver" {
   drivers = read_fleet("""
@@ -114,4 +116,48 @@ test "a line break is refused in any quoted cell, and the same quotes without it
 // Quotes every cell, and puts a blank line before each row.
 fn double_spaced(rows: [List<Text>]) -> Text {
   rows.map(cells => "\n\"{cells.join(`","`)}\"\n").join("")
+}
+
+// Each list has spellings that look alike, and no two lists do. The last byte of à is a no-break
+// space's too.
+const spellings: List<List<Text>> = [
+  ["ana", "Ana", "anA"],
+  ["a na", "A Na"],
+  ["a\u{a0}na"],
+  ["ana\u{2003}"],
+  ["zoë", "Zoë"],
+  ["zoË", "ZOË"],
+  ["là", "Là"],
+]
+
+test "a history is refused exactly when two of its names look alike, and none is merged" (
+  seed: u64,
+) {
+  var rng = random.new(seed)
+  margins: List<Str> = ["", "", " ", "\u{a0}", "\u{a0}\u{a0}", " \u{a0} \u{a0} "]
+  for _ in 0..20 {
+    var text = "{header}\n", person_of = Map<Text, Int>()
+    for day in 10..12 + rng.below(4) {
+      person = rng.below(spellings.size)
+      cell = margins[rng.below(margins.size)]
+        + spellings[person][rng.below(spellings[person].size)]
+        + margins[rng.below(margins.size)]
+      person_of[cell.trim()] = person
+      text.add("{cell},hire,2027-01-{day},,\n{cell},departure,2027-01-{day},,\n")
+    }
+
+    if Set.of(person_of.values()).size == person_of.size {
+      expect read_fleet(text).map(driver => driver.name) == person_of.keys().sorted()
+    } else {
+      message = refusal_of(text)
+      expect message != "accepted"
+      named = person_of.filter_map((name, person) => if message.contains("\"{name}\"") {
+        some(person)
+      } else {
+        none
+      })
+
+      expect named is [first, second] and first == second
+    }
+  }
 }
