@@ -24,6 +24,7 @@ SPEC.md is a short brief. Where it's silent, the program follows the look-back m
 14. **A period has one threshold.** It's the one in force on the period's last measured day, whatever the report's date. So a change never reaches a period that finished before it, and a policy with no changes holds every period to its own `weekly_hours`.
 15. **The order of the threshold changes makes no difference** to any answer.
 16. **No line of an accepted history is lost inside another row.**
+17. **No accepted history has two look-alike names,** which are different names that match once A to Z are lowered, and the spaces and no-break spaces around them are dropped.
 
 ## Other rules
 - An average is the hours that count over the period's weeks, where a week is seven days that aren't left out.
@@ -48,7 +49,7 @@ SPEC.md is a short brief. Where it's silent, the program follows the look-back m
 - One bad row refuses the whole history, whatever its date. So does a hire while employed, or a shift, leave or departure while not employed. That includes leave that runs past a departure.
 - So does a date on which one driver's shifts add up to more than 24.00, even a day of leave. The refusal names that driver's earliest contradiction.
 - A lone CR inside a quoted cell counts as a line break, since it could hide a row too.
-- Names are compared exactly, apart from spaces around them.
+- Names are compared exactly, apart from spaces around them. Look-alikes are reported after any bad row, and before any driver's contradiction.
 - A statement knows nothing of a hire or departure after `--on`. So a driver who has left is `departed` from then on, and any other is taken to stay.
 - A driver who's rehired the day after their last has no `departed` day, and their stretch runs on.
 - A statement's range may reach the end of the year 9999. It's refused for a period outside the calendar only when the roster of `--on` is.

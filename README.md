@@ -109,10 +109,13 @@ ana,departure,2026-12-18,,
 
 Other columns are ignored. A quoted cell may have commas and doubled quotes, but each row has to fit on one line. A line break inside quotes refuses the history, in any column or the header, and the refusal names the line on which that row begins.
 
+A history is also refused if two different names look alike: they match once the capitals A to Z are lowered, and the spaces and no-break spaces (U+00A0) around them are dropped. The refusal gives both, and they're never merged. `--driver` takes a name as the history spells it.
+
 A day of protected leave is left out of an average, along with its hours, if its shifts come to a seventh of the period's threshold or less. If they come to more, it counts as an ordinary day. At 30 a week, 4.28 hours are left out, and 4.29 count.
 
 ## Limits
 
+- A name is a driver's only identity, so any other spelling is another driver. One who's rehired as `Anna`, or with an accent that's encoded another way, starts with no lock. Two people with one name are one driver.
 - Leave is measured in whole calendar days. Enter an absence as one span, with its weekends and days off, since only the days that are entered are left out.
 - A part-time driver who works a few long days inside a span of leave can still qualify by them.
 - Rows that were exported twice go unnoticed while no day passes 24 hours.

@@ -9,6 +9,7 @@ pub data Driver { name: Text, history: History }
 pub type FleetError =
   | no_header
   | bad_row(line: Int, reason: Text)
+  | look_alikes(first: Text, second: Text)
   | bad_history(driver: Text, Inconsistent)
 
 FleetError is Shown {
@@ -16,6 +17,9 @@ FleetError is Shown {
     match self {
       :no_header => "the first line must name the columns: driver,event,date,hours,through"
       :bad_row(line, reason) => "line {line}: {reason}"
+      :look_alikes(first, second) =>
+        "drivers \"{first}\" and \"{second}\" differ only in capitals, or in the spaces or"
+          + " no-break spaces around them"
       :bad_history(driver, error) => "driver {driver}: {error}"
     }
   }
@@ -84,6 +88,9 @@ pub fn FleetReader.add_line(edit self, line: [u8]) {
 pub fn FleetReader.finish(take self) -> List<Driver> {
   @check_header()
 
+  // This comes first, since a misspelled name can also make a history contradict itself.
+  check_names(@events.keys())
+
   var drivers = List<Driver>()
   for name, events in take @events {
     history = History.of(events) catch e { fail FleetError.bad_history(name, e) }
@@ -96,4 +103,22 @@ pub fn FleetReader.finish(take self) -> List<Driver> {
 
 fn FleetReader.check_header(self) {
   if not csv.column_names<Row>().all(name => @rows.names.has(name)) { fail FleetError.no_header }
+}
+
+// Two names that look alike may be one driver or two, so they're neither merged nor kept apart.
+fn check_names(names: [Text]) {
+  var by_look = Map<Text, Text>()
+  for name in names {
+    look = look_of(name)
+    if by_look.get(look) is some(earlier) { fail FleetError.look_alikes(earlier, name) }
+    by_look[look] = name
+  }
+}
+
+// A name with A to Z lowered, and without the spaces and no-break spaces around it.
+fn look_of(name: Str) -> Text {
+  var rest = name
+  while (rest.strip_prefix(" ") else rest.strip_prefix("\u{a0}")) is some(after) { rest = after }
+  while (rest.strip_suffix(" ") else rest.strip_suffix("\u{a0}")) is some(before) { rest = before }
+  rest.lower_ascii()
 }

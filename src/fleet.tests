@@ -42,9 +42,9 @@ test "identical rows add up" {
   expect drivers[0].history.shifts.map(shift => shift.hours) == [4, 4]
 }
 
-test "names that differ in case are different drivers" {
-  drivers = read_fleet("{header}\nana,hire,2027-01-04,,\nAna,hire,2027-01-04,,")
-  expect drivers.map(driver => driver.name) == ["Ana", "ana"]
+test "look-alike names are reported before the contradictions that they cause" {
+  row = each("Ana,hire,2027-01-04,,", "Ana,shift,2027-01-04,8,")
+  expect read_fleet("{header}\nana,hire,2027-01-04,,\n{row}") fails :look_alikes("ana", "Ana")
 }
 
 test "a file needs a header, but no rows" {
