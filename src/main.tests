@@ -742,3 +742,59 @@ test "a rehire under a look-alike name is refused, and both names are given" wit
     )
   })
 }
+
+test "a driver may quit or be transferred during leave" with scenarios {
+  roster = """
+    Driver  Standing                     Offer coverage            Hours needed
+    ana     departed on 2027-04-20       -                         -
+    ben     eligible through 2027-06-30  2027-04-25 to 2027-06-30  132.86 in 2027-05-01 to 2027-05-31
+    """
+  with_tool(() => {
+    write_noted_history(
+      just_enough("ana")
+        + ["ana,protected_leave,2027-03-10,,2027-05-31", "ana,departure,2027-04-20,,"]
+        + just_enough("ben")
+        + ["ben,protected_leave,2027-03-01,,2027-03-10", "ben,departure,2027-03-05,,"]
+        + ["ben,hire,2027-03-06,,"],
+      ["", `"airport, then ""depot"""`],
+    )
+    expect run_command("policy.json history.csv --on 2027-04-25") == printed(roster)
+  })
+}
+
+// A driver works 60 hours, goes on leave, quits on February 10, and is rehired on the 24th.
+fn write_break_in_leave(name: Str, leave_through: Str) {
+  write_history(
+    hired(name)
+      + month_of_work(name, "2027-02", 60)
+      + ["{name},protected_leave,2027-02-08,,{leave_through}"]
+      + ["{name},departure,2027-02-10,,", "{name},hire,2027-02-24,,"]
+  )
+}
+
+test "leave inside a short break is left out, and the break's other days count" with scenarios {
+  explanation = """
+    Driver  Standing                     Offer coverage            Hours needed
+    cruz    eligible through 2027-06-30  2027-03-15 to 2027-06-30  132.86 in 2027-05-01 to 2027-05-31
+
+    Period    Measured                  Hours  Leave days  Weekly  Result        Locks in
+    newcomer  2027-02-01 to 2027-02-28  60.00          14   30.00  qualified     2027-03-01 to 2027-05-31
+    regular   2027-02-01 to 2027-02-28  60.00          14   30.00  qualified     2027-04-01 to 2027-06-30
+    regular   2027-05-01 to 2027-05-31   0.00           0       -  needs 132.86  2027-07-01 to 2027-09-30
+    """
+  with_tool(() => {
+    write_break_in_leave("cruz", "2027-02-21")
+    expect run_command("{in_march} --driver cruz") == printed(explanation)
+  })
+}
+
+test "a rehire after a break is refused while earlier leave is still running" with scenarios {
+  with_tool(() => {
+    write_break_in_leave("dee", "2027-02-24")
+    expect run_command(in_march) == failure(
+      1,
+      "history.csv: driver dee: rehired after a break while earlier leave is still running,"
+        + " on 2027-02-24",
+    )
+  })
+}
