@@ -8,7 +8,7 @@ pub spec fn is_consistent(events: [Event]) -> Bool {
   has_no_repeats(events)
     and departs_before_each_rehire(events)
     and (every event in events { is_employed_on(events, event.day()) })
-    and leave_ends_by_each_departure(events)
+    and leave_ends_before_each_return(events)
 }
 
 spec fn has_no_repeats(events: [Event]) -> Bool {
@@ -27,10 +27,19 @@ spec fn departs_before_each_rehire(events: [Event]) -> Bool {
   }
 }
 
-spec fn leave_ends_by_each_departure(events: [Event]) -> Bool {
-  every leave: Span {
-    if events.has(:protected_leave(leave)) { not departs_between(events, leave.first, leave.last) }
+// The only hire that earlier leave may run into is a transfer.
+spec fn leave_ends_before_each_return(events: [Event]) -> Bool {
+  every leave: Span, day: Day {
+    if events.has(:protected_leave(leave))
+        and events.has(:hire(day))
+        and leave.first < day <= leave.last {
+      departs_the_day_before(events, day)
+    }
   }
+}
+
+spec fn departs_the_day_before(events: [Event], day: Day) -> Bool {
+  any last: Day { events.has(:departure(last)) and Int(last) + 1 == Int(day) }
 }
 
 spec fn has_no_overfull_day(events: [Event]) -> Bool {
@@ -64,8 +73,10 @@ spec fn History.ends_with_a_day_of(self, hours: Hours) -> Bool {
 spec fn History.fits(self, event: Event) -> Bool {
   is_employed = @spells.size > 0 and @spells[@spells.size - 1].departed is none
   match event {
-    :hire(_) => not is_employed
-    :departure(day) => is_employed and every leave in @leaves { leave.last <= day }
+    :hire(day) => not is_employed
+      and if @spells.last()?.departed is some(last) and Int(last) + 1 < Int(day) {
+        every leave in @leaves { leave.last < day }
+      }
     else => is_employed
   }
 }
@@ -98,14 +109,14 @@ proof fn what_fits_is_consistent(history: History, done: [Event], next: Event) {
   spec all = done + [next]
   if history.spells.last() is some(latest) {
     match latest.departed {
-      none => {
+      none => after_a_hire(done, latest.hired, next, all)
+      some(last) => {
         prove every leave: Span {
           history.leaves.has(leave) == done.has(:protected_leave(leave))
         }
 
-        after_a_hire(done, latest.hired, next, all)
+        after_a_departure(done, last, next, all)
       }
-      some(last) => after_a_departure(done, last, next, all)
     }
   }
 }
@@ -118,20 +129,14 @@ spec fn is_one_more(all: [Event], done: [Event], next: Event) -> Bool {
     and every event in done { is_no_later(event, next) }
 }
 
-// While the driver is employed, anything fits but a hire, or a departure that cuts a leave short.
+// While the driver is employed, anything fits but a hire.
 proof fn after_a_hire(done: [Event], hired: Day, next: Event, all: [Event]) {
   require is_consistent(done), is_one_more(all, done, next), done.has(:hire(hired))
   require every day: Day {
     if done.has(:departure(day)) { day < hired }
   }
 
-  claim is_consistent(all) == match next {
-    :hire(_) => false
-    :departure(day) => every leave: Span {
-      if done.has(:protected_leave(leave)) { leave.last <= day }
-    }
-    else => true
-  }
+  claim is_consistent(all) == (next is not :hire(_))
 
   prove not departs_between(all, hired, next.day())
 
@@ -140,18 +145,22 @@ proof fn after_a_hire(done: [Event], hired: Day, next: Event, all: [Event]) {
     prove departs_before_each_rehire(all)
     prove every event in done { is_employed_on(all, event.day()) }
     prove every event in all { is_employed_on(all, event.day()) }
-    if next is not :departure(_) { prove leave_ends_by_each_departure(all) }
+    prove leave_ends_before_each_return(all)
   }
 }
 
-// While they're away, only a hire fits.
+// While they're away, only a hire fits. After a break, their leave has to be over too.
 proof fn after_a_departure(done: [Event], last: Day, next: Event, all: [Event]) {
   require is_consistent(done), is_one_more(all, done, next), done.has(:departure(last))
   require every day: Day {
     if done.has(:hire(day)) { day <= last }
   }
 
-  claim is_consistent(all) == (next is :hire(_))
+  claim is_consistent(all) == (next is :hire(day) and if Int(last) + 1 < Int(day) {
+    every leave: Span {
+      if done.has(:protected_leave(leave)) { leave.last < day }
+    }
+  })
 
   prove all.has(:departure(last)) and all.has(next)
 

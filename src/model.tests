@@ -67,7 +67,8 @@ fn random_changes(edit rng: random.Rng, measure_from: Day) -> List<ThresholdChan
 }
 
 // Returns one career twice over, as a diary and as shuffled events. Its hours stay near the
-// threshold, on leave too, and some of its days have two identical shifts.
+// threshold, on leave too, and some of its days have two identical shifts. Leave may run past a
+// departure, into a break or across a transfer.
 fn random_career(edit rng: random.Rng) -> (List<Entry>, List<Event>) {
   var diary = List.filled(diary_days, Entry {}), events = List<Event>()
   var first = rng.below(60), hours: Hours = 4
@@ -80,8 +81,8 @@ fn random_career(edit rng: random.Rng) -> (List<Entry>, List<Event>) {
       day = diary_start + Day(at)
       diary[at].is_employed = true
       if rng.below(120) == 0 { hours = Hours(3 + rng.below(3)) }
-      if rng.below(150) == 0 {
-        leave_end = min(at + rng.below(70), last)
+      if rng.below(if last - at < 10 { 15 } else { 150 }) == 0 {
+        leave_end = min(at + rng.below(70), diary_days - 1)
         events.push(:protected_leave(Span { first: day, last: diary_start + Day(leave_end) }))
         for off in at..=leave_end {
           diary[off].on_leave_since = diary[off].on_leave_since else day
@@ -99,7 +100,8 @@ fn random_career(edit rng: random.Rng) -> (List<Entry>, List<Event>) {
       }
     }
 
-    first = last + 1 + rng.below(25)
+    first = last + 1 + if rng.below(6) == 0 { 0 } else { rng.below(25) }
+    while first > last + 1 and diary.get(first)?.on_leave_since is not none { first += 1 }
   }
 
   rng.shuffle(edit events)
