@@ -25,6 +25,7 @@ SPEC.md is a short brief. Where it's silent, the program follows the look-back m
 15. **The order of the threshold changes makes no difference** to any answer.
 16. **No line of an accepted history is lost inside another row.**
 17. **No accepted history has two look-alike names,** which are different names that match once A to Z are lowered, and the spaces and no-break spaces around them are dropped.
+18. **Leave past my last day earns nothing.** From that day on, unless I'm rehired, I get the same answers as if my leave had ended on it.
 
 ## Other rules
 - An average is the hours that count over the period's weeks, where a week is seven days that aren't left out.
@@ -44,9 +45,9 @@ SPEC.md is a short brief. Where it's silent, the program follows the look-back m
 - Coverage ends with the last day employed. A lock resumes after a short break, and not after a long one.
 - Leave lowers the hours needed from the day that it begins, by its whole recorded length, apart from the days that have come to count.
 - Hours needed are rounded up to a hundredth, and a shown average is rounded down. Neither is used to decide.
-- Only a departure begins a break, and weeks with no shifts never do. The days of a short break count in the average, with no hours.
+- Only a departure begins a break, and weeks with no shifts never do. The days of a short break count in the average, with no hours, unless they're in leave.
 - A period that would begin on a day that its month lacks begins on that month's last day.
-- One bad row refuses the whole history, whatever its date. So does a hire while employed, or a shift, leave or departure while not employed. That includes leave that runs past a departure.
+- One bad row refuses the whole history, whatever its date. So does a hire while employed, a shift or departure while not employed, leave that begins while not employed, or a rehire after a day or more away while earlier leave is still running.
 - So does a date on which one driver's shifts add up to more than 24.00, even a day of leave. The refusal names that driver's earliest contradiction.
 - A lone CR inside a quoted cell counts as a line break, since it could hide a row too.
 - Names are compared exactly, apart from spaces around them. Look-alikes are reported after any bad row, and before any driver's contradiction.

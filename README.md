@@ -113,6 +113,8 @@ A history is also refused if two different names look alike: they match once the
 
 A day of protected leave is left out of an average, along with its hours, if its shifts come to a seventh of the period's threshold or less. If they come to more, it counts as an ordinary day. At 30 a week, 4.28 hours are left out, and 4.29 count.
 
+Leave has to begin on a day employed, and may run past a departure. That earns no day after the last one employed. Its days are left out as they were entered, even inside a short break, whose other days count with no hours. It also runs on through a transfer, which is a departure and a hire on the next day. But a rehire after a day or more away is refused if earlier leave is still running on its date, so end that leave before the rehire.
+
 ## Limits
 
 - A name is a driver's only identity, so any other spelling is another driver. One who's rehired as `Anna`, or with an accent that's encoded another way, starts with no lock. Two people with one name are one driver.
@@ -157,7 +159,7 @@ Two limits apply throughout:
 
 **The history**
 - It holds exactly the events that were given, in whatever order, and identical shifts all count.
-- It's refused exactly when its events contradict each other: a hire while employed, a shift, leave or departure while not employed, or more than 24 hours on one date (8).
+- It's refused exactly when its events contradict each other: a hire while employed, a shift, a departure or the start of leave while not employed, a rehire after a day or more away while earlier leave is still running, or more than 24 hours on one date (8).
 - A driver has departed only if they have a departure and no hire since. They start over exactly when they're rehired after at least `break_weeks` away. Shifts and leave play no part in either.
 
 **The periods**

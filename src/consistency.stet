@@ -156,15 +156,19 @@ proof fn after_a_departure(done: [Event], last: Day, next: Event, all: [Event]) 
     if done.has(:hire(day)) { day <= last }
   }
 
-  claim is_consistent(all) == (next is :hire(day) and if Int(last) + 1 < Int(day) {
-    every leave: Span {
-      if done.has(:protected_leave(leave)) { leave.last < day }
-    }
-  })
+  claim is_consistent(all)
+    == (next is :hire(day)
+      and if Int(last) + 1 < Int(day) {
+        every leave: Span {
+          if done.has(:protected_leave(leave)) { leave.last < day }
+        }
+      })
 
   prove all.has(:departure(last)) and all.has(next)
+  prove every event in done { event.day() <= last }
 
-  if next is :hire(_) {
+  if next is :hire(day) {
+    prove departs_the_day_before(all, day) == (Int(last) + 1 == Int(day))
     prove has_no_repeats(all)
     prove departs_before_each_rehire(all)
     prove every event in done { is_employed_on(all, event.day()) }

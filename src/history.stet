@@ -8,7 +8,8 @@ import ./policy { Weeks }
 
 part employment, consistency
 
-// A rehire is another `hire`. A departure's day is the last one of the employment.
+// A rehire is another `hire`. A departure's day is the last one of the employment. Leave begins
+// on a day employed, and may run past a departure.
 pub type Event = hire(Day) | shift(Shift) | protected_leave(Span) | departure(Day)
 
 // One unbroken stretch of employment.
@@ -75,6 +76,7 @@ pub table Conflict | message: LogLine {
   stray_leave      | "protected leave while not employed"
   stray_departure  | "a departure while not employed"
   overfull_day     | "shifts that add up to more than 24 hours"
+  rehired_on_leave | "rehired after a break while earlier leave is still running"
 }
 
 pub data Inconsistent { day: Day, conflict: Conflict }
@@ -150,7 +152,14 @@ fn History.record(edit self, event: Event, edit day_hours: Hours) {
     :hire(day) => {
       if is_employed { fail Inconsistent { day, conflict: :hired_twice } }
       departed = @spells.last()?.departed
-      @spells.push(Spell { hired: day, days_away: departed.map(last => Int(day) - Int(last) - 1) })
+      days_away = departed.map(last => Int(day) - Int(last) - 1)
+
+      // Leave runs on through a transfer, which has no day away.
+      if days_away is some(days) and days > 0 and @leaves.any(leave => day <= leave.last) {
+        fail Inconsistent { day, conflict: :rehired_on_leave }
+      }
+
+      @spells.push(Spell { hired: day, days_away })
     }
     :shift(shift) => {
       if not is_employed { fail Inconsistent { day: shift.day, conflict: :stray_shift } }
@@ -171,10 +180,6 @@ fn History.record(edit self, event: Event, edit day_hours: Hours) {
     }
     :departure(day) => {
       if not is_employed { fail Inconsistent { day, conflict: :stray_departure } }
-      if @leaves.any(leave => leave.last > day) {
-        fail Inconsistent { day: day + 1, conflict: :stray_leave }
-      }
-
       @spells[@spells.size - 1].departed = day
     }
   }

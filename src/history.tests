@@ -26,8 +26,26 @@ test "events that contradict each other are refused" {
   expect conflict_in([hired, leave_over("2027-01-03", "2027-01-05")])
     == "protected leave while not employed, on 2027-01-03"
   expect conflict_in([hired, left, leave_over("2027-01-04", "2027-01-20")]) == "none"
-  expect conflict_in([hired, left, leave_over("2027-01-04", "2027-01-25")])
+  expect conflict_in([hired, left, leave_over("2027-01-21", "2027-01-25")])
     == "protected leave while not employed, on 2027-01-21"
+}
+
+test "leave may run past a departure and through a transfer, but not into a rehire after a break" {
+  quit: List<Event> = [
+    hire("2027-01-04"),
+    leave_over("2027-01-10", "2027-01-25"),
+    leave_over("2027-01-12", "2027-01-13"),
+    departure("2027-01-20"),
+  ]
+  refusal = "rehired after a break while earlier leave is still running"
+  expect conflict_in(quit) == "none"
+  expect conflict_in(quit + [hire(each("2027-01-21", "2027-01-26"))]) == "none"
+  expect conflict_in(quit + [hire("2027-01-26"), leave_over("2027-01-26", "2027-01-30")]) == "none"
+
+  day = each("2027-01-22", "2027-01-25")
+  expect conflict_in(quit + [hire(day)]) == "{refusal}, on {day}"
+  expect conflict_in(quit + [hire("2027-01-21"), departure("2027-01-22"), hire("2027-01-24")])
+    == "{refusal}, on 2027-01-24"
 }
 
 test "a day of more than 24 hours is refused, even on leave" {

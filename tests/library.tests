@@ -59,6 +59,20 @@ test "a caller can change the threshold from a set date, but not twice on one da
   expect ThresholdChanges.of([raise, raise]) is none
 }
 
+test "a caller can give leave that runs past a departure, but not into a later rehire" {
+  events: List<Event> = [
+    :hire(on("2027-02-01")),
+    :protected_leave(Span { first: on("2027-03-10"), last: on("2027-05-31") }),
+    :departure(on("2027-04-20")),
+  ]
+  expect Standing.of(demo_policy(), History.of(events), on("2027-04-25"))?.status
+    == :departed(on("2027-04-20"))
+  expect History.of(events + [:hire(on("2027-05-31"))]) fails Inconsistent {
+    day,
+    conflict: :rehired_on_leave,
+  } and day == on("2027-05-31")
+}
+
 test "a caller can tell why a call failed" {
   expect History.of([:departure(on("2027-01-04"))]) fails Inconsistent {
     conflict: :stray_departure,
