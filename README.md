@@ -180,6 +180,7 @@ Two limits apply throughout:
 - With the same shifts, more leave never takes away an offered day. With the same leave, more hours on any days never do (3, 10).
 - A driver who hasn't departed is offered exactly the days, from the report's date on, that are in the lock of some period that qualified. So an overlap favors the driver (2).
 - A driver who has departed is offered nothing after their last day, even by a report on that day (5). Their periods are exactly those that had finished by then.
+- From their last day until any rehire, a driver has the same standing, and each day the same state, as if their leave had ended on that last day (18).
 - "Eligible through" is the end of the current run of earned days. "Not eligible through" is the day before the next lock that has been earned or is still being measured.
 - "Hours needed" is the least that would qualify if it were worked outside the leave that has begun, given the shifts so far (6). There may be too few days left to work it. A shown average is rounded down.
 - `History.of` and `Standing.of` never panic, and `Standing.of` always ends. It can fail only on a date that's within a few of the policy's periods of the end of the year 9999.

@@ -140,6 +140,7 @@ pub proof fn a_past_day_keeps_its_state(
     past_employment_is_settled(
       events, history, later_events, later_history, day, policy.break_weeks,
     )
+    the_same_past_has_the_same_days(history, later_history, day)
     past_states_agree(policy, history, today, later_history, later, day)
   }
 }
@@ -152,7 +153,7 @@ proof fn past_states_agree(
   later: Day,
   day: Day,
 ) {
-  require day <= today <= later, have_same_past(history, later_history, day)
+  require day <= today <= later, have_same_days(history, later_history, day)
   require history.service_start(day, policy.break_weeks)
     == later_history.service_start(day, policy.break_weeks)
   require history.departed_by(day) == later_history.departed_by(day)
@@ -202,7 +203,7 @@ proof fn replays_agree(
 ) {
   require is_replay(before, policy, history, start, end),
     is_replay(after, policy, later_history, start, later_end)
-  require known <= end <= later_end, have_same_past(history, later_history, known)
+  require known <= end <= later_end, have_same_days(history, later_history, known)
   require day <= known or later_end == known
 
   claim state_among(before, day) == state_among(after, day)
@@ -253,6 +254,35 @@ pub proof fn a_past_day_is_decided(
   only_a_departure_ends_employment(history, events, day)
   service_runs_from_the_latest_fresh_start(history, events, day, policy.break_weeks)
   prove is_state(state, policy, history, today, day)
+}
+
+// From a driver's last day until any rehire, it makes no difference to any day's state how far
+// their leave runs past that day.
+pub proof fn leave_past_a_departure_changes_no_state(
+  policy: Policy,
+  history: History,
+  other: History,
+  today: Day,
+  day: Day,
+  state: State,
+) {
+  require differ_only_after_leaving(history, other, today)
+
+  claim if Timeline.of(policy, history, today) returns timeline
+      and Timeline.of(policy, other, today) returns other_timeline {
+    (timeline is some(stated) and stated.says(day, state))
+      == (other_timeline is some(restated) and restated.says(day, state))
+  }
+
+  prove every was: State, now: State {
+    if is_state(was, policy, history, today, day) and is_state(now, policy, other, today, day) {
+      was == now
+    }
+  } by {
+    if not history.is_away_on(day, today) {
+      past_states_agree(policy, history, today, other, today, day)
+    }
+  }
 }
 
 // Any two ranges that have a day give it the same state.

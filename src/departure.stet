@@ -1,4 +1,5 @@
-// The proof that a departure ends coverage after the driver's last day, and no sooner.
+// The proofs that a departure ends coverage after the driver's last day, and no sooner, whatever
+// leave runs past it.
 part of standing
 
 // Whether the driver is employed on this day, going by the events up to the report's date.
@@ -49,4 +50,74 @@ pub proof fn a_lock_holds_through_the_last_day(policy: Policy, before: Report, a
       )
     }
   }
+}
+
+// Whether the driver has left by `today`, and the histories agree on every day through their last.
+// So one may have leave that runs past that day, where the other's ends on it.
+pub spec fn differ_only_after_leaving(a: History, b: History, today: Day) -> Bool {
+  a.spells == b.spells and a.departed_by(today) is some(last_day) and have_same_days(a, b, last_day)
+}
+
+// From a driver's last day until any rehire, it makes no difference to their standing how far their
+// leave runs past that day.
+pub proof fn leave_past_a_departure_changes_no_standing(
+  policy: Policy,
+  history: History,
+  other: History,
+  today: Day,
+) {
+  require differ_only_after_leaving(history, other, today)
+
+  claim if Standing.of(policy, history, today) returns standing {
+    Standing.of(policy, other, today) returns same and same == standing
+  }
+
+  if history.service_start(today, policy.break_weeks) is some(hired)
+      and history.departed_by(today) is some(last_day) {
+    the_same_days_finish_alike(policy, history, other, hired, last_day)
+  }
+
+  prove every before: List<Outcome>, after: List<Outcome> {
+    if agree_where_finished(before, after) { finished_of(before) == finished_of(after) }
+  } by {
+    open_periods_drop_out(before, after)
+  }
+}
+
+proof fn the_same_days_finish_alike(
+  policy: Policy,
+  history: History,
+  other: History,
+  hired: Day,
+  today: Day,
+) {
+  require have_same_days(history, other, today)
+
+  claim if replay(policy, history, hired, today) returns before {
+    replay(policy, other, hired, today) returns after and agree_where_finished(before, after)
+  }
+
+  past_days_are_known(history, today)
+  past_days_are_known(other, today)
+  prove every period: Period {
+    if period.is_finished(today) {
+      judge(policy, history, period, today) == judge(policy, other, period, today)
+    }
+  } by {
+    the_past_is_settled(history, other, today, period.measured, policy.threshold_for(period))
+  }
+}
+
+spec fn agree_where_finished(a: [Outcome], b: [Outcome]) -> Bool {
+  a.size == b.size and every i in 0..a.size {
+    a[i] == b[i] or a[i].verdict is :open(_) and b[i].verdict is :open(_)
+  }
+}
+
+proof fn open_periods_drop_out(a: [Outcome], b: [Outcome]) {
+  require agree_where_finished(a, b)
+
+  claim finished_of(a) == finished_of(b)
+
+  if a.size > 0 { open_periods_drop_out(a[..a.size - 1], b[..b.size - 1]) }
 }

@@ -157,6 +157,7 @@ proof fn earned_days_stay_earned(
   }
 
   periods_are_only_added(policy, hired, today, periods_of(before), later, periods_of(after))
+  the_same_past_has_the_same_days(history, later_history, today)
   prove every i in 0..before.size {
     after[i].period == before[i].period
       and if before[i].verdict is :qualified { after[i].verdict is :qualified }
@@ -171,6 +172,26 @@ proof fn earned_days_stay_earned(
   }
 }
 
+// Whether each day up to `today` has the same hours in both, and is on leave in both or neither.
+pub spec fn have_same_days(a: History, b: History, today: Day) -> Bool {
+  every day: Int {
+    if day <= Int(today) {
+      worked_on(day, a.shifts) == worked_on(day, b.shifts)
+        and is_on_leave(day, a.leaves) == is_on_leave(day, b.leaves)
+    }
+  }
+}
+
+pub proof fn the_same_past_has_the_same_days(a: History, b: History, today: Day) {
+  require have_same_past(a, b, today)
+
+  claim have_same_days(a, b, today)
+
+  the_same_is_known(a, b, today)
+  past_days_are_known(a, today)
+  past_days_are_known(b, today)
+}
+
 pub proof fn the_past_is_settled(
   a: History,
   b: History,
@@ -178,7 +199,7 @@ pub proof fn the_past_is_settled(
   span: Span,
   threshold: WeeklyHours,
 ) {
-  require have_same_past(a, b, today)
+  require have_same_days(a, b, today)
 
   claim if span.last <= today {
     counted_hours(span, a.shifts, a.leaves, threshold)
@@ -186,10 +207,6 @@ pub proof fn the_past_is_settled(
       and counted_days(span, a.shifts, a.leaves, threshold)
         == counted_days(span, b.shifts, b.leaves, threshold)
   }
-
-  the_same_is_known(a, b, today)
-  past_days_are_known(a, today)
-  past_days_are_known(b, today)
 }
 
 proof fn the_same_is_known(a: History, b: History, today: Day) {

@@ -3,7 +3,7 @@
 import random
 import time
 import ./average { Average, Hours, Shift, WeeklyHours }
-import ./calendar { Day, Span }
+import ./calendar { Day, Span, calendar_end }
 import ./fleet { FleetReader }
 import ./history { Event, History }
 import ./policy { Newcomer, Period, Policy, Regular, ThresholdChange }
@@ -441,6 +441,26 @@ test "the order of the threshold changes makes no difference" (seed: u64) {
   expect Standing.of(shuffled, history, today) == Standing.of(policy, history, today)
   expect Timeline.of(shuffled, history, today)?.stretches(all_stated_days())
     == Timeline.of(policy, history, today)?.stretches(all_stated_days())
+}
+
+test "from their last day on, a driver is answered as if their leave had ended on it" (seed: u64) {
+  var rng = random.new(seed)
+  policy = random_policy(edit rng)
+  var events = random_career(edit rng).1
+  last_day = History.of(events).spells.last()?.departed else panic("every career ends")
+  events.push(:protected_leave(Span { first: last_day, last: calendar_end }))
+  history = History.of(events)
+  cut = History.of(events.map(event => match event {
+    :protected_leave(leave) =>
+      Event.protected_leave(Span { ..leave, last: min(leave.last, last_day) })
+    else => event
+  }))
+
+  for today in [last_day, last_day + 1, last_day + Day(rng.below(diary_days))] {
+    expect Standing.of(policy, history, today) == Standing.of(policy, cut, today)
+    expect Timeline.of(policy, history, today)?.stretches(all_stated_days())
+      == Timeline.of(policy, cut, today)?.stretches(all_stated_days())
+  }
 }
 
 fn csv_row(name: Str, event: Event) -> Text {

@@ -49,6 +49,7 @@ proof fn lost_days_stay_lost(
 
   periods_are_only_added(policy, hired, today, periods_of(before), later, periods_of(after))
   added_periods_lock_later(policy, hired, today, periods_of(before), later, periods_of(after))
+  the_same_past_has_the_same_days(history, later_history, today)
   prove every i in 0..before.size {
     after[i].period == before[i].period
       and if before[i].verdict is :fell_short { after[i].verdict is :fell_short }
