@@ -798,3 +798,25 @@ test "a rehire after a break is refused while earlier leave is still running" wi
     )
   })
 }
+
+test "an option that's given twice is a wrong command line, even with the same value"
+    with scenarios {
+  (name, first, again) = each(
+    ("--driver", " ana", " ben"),
+    ("--driver", " ana", "=ana"),
+    ("--on", " 2027-03-15", " 2027-03-15"),
+    ("--from", " 2027-03-01", " 2027-03-02"),
+    ("--to", " 2027-03-31", " 2027-03-31"),
+    ("--changes", "", ""),
+    ("--months", "", ""),
+  )
+  others = ["--on 2027-03-15", "--from 2027-03-01", "--to 2027-03-31", "--changes"].filter(
+    option => not option.starts_with(name)
+  )
+  with_tool(() => {
+    write_history(just_enough("ana") + just_enough("ben"))
+    result = run_command("{name}{first} policy.json history.csv {others.join(" ")} {name}{again}")
+    expect (result.exit_code, result.stdout) == (2, "")
+    expect result.stderr.contains("{name} was given twice")
+  })
+}
