@@ -17,7 +17,7 @@ A library and a small command, in Stet. They replay drivers' shifts, leave, depa
 
 A report is as of the end of the `--on` day, and doesn't count events that begin later. So a driver has departed as of their last day, and is offered that day alone, if they earned it. "Hours needed" is what's still to be worked in each period that hasn't finished, on days outside the leave that has begun. Add `--driver ben` to see the periods behind one row. There, "Hours" is the hours that count, and "Leave days" is the days that were left out.
 
-It exits with 1 if it refuses the policy, the history or the driver's name, 2 for a wrong command line or a file that can't be read, and 3 if output was lost.
+It exits with 1 if it refuses the policy, the history or the driver's name, 2 for a wrong command line or a file that can't be read, and 3 if output was lost. Giving any option twice is a wrong command line, even with the same value.
 
 ## Statements
 

@@ -68,6 +68,20 @@ fn Options.request(self) -> Request? {
   Request { range, form }
 }
 
+// The first option that's given twice. The parser's own `reject_repeats` would let a flag by.
+fn repeated_option() -> Text? {
+  var given = Set<Text>()
+  for word in Env.args() {
+    if word == "--" { break }  // The rest are files.
+    if not word.starts_with("--") { continue }
+    name = word.cut('=').0
+    if given.has(name) { return name }
+    given.add(name)
+  }
+
+  none
+}
+
 fn read_policy(file: cli.File) -> Policy {
   source = io.read(file.path()) catch e { fail Failure.read_failed("{e.unquoted()}") }
   json.decode_strict<Policy>(source) catch e {
@@ -130,6 +144,7 @@ fn report_error(exit_code: u8, message: Str) -> u8 {
 }
 
 fn main() -> u8 {
+  if repeated_option() is some(name) { return report_error(2, "{name} was given twice") }
   options = cli.read<Options>("benefits") catch e { return cli.report(e) }
   run(options) catch failure {
     return match failure {

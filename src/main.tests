@@ -809,14 +809,22 @@ test "an option that's given twice is a wrong command line, even with the same v
     ("--to", " 2027-03-31", " 2027-03-31"),
     ("--changes", "", ""),
     ("--months", "", ""),
+    ("--help", "", ""),
   )
   others = ["--on 2027-03-15", "--from 2027-03-01", "--to 2027-03-31", "--changes"].filter(
     option => not option.starts_with(name)
   )
   with_tool(() => {
     write_history(just_enough("ana") + just_enough("ben"))
-    result = run_command("{name}{first} policy.json history.csv {others.join(" ")} {name}{again}")
-    expect (result.exit_code, result.stdout) == (2, "")
-    expect result.stderr.contains("{name} was given twice")
+    expect run_command("{name}{first} policy.json history.csv {others.join(" ")} {name}{again}")
+      == failure(2, "{name} was given twice")
+  })
+}
+
+test "a value or a file that's spelled like an option isn't a repeat" with scenarios {
+  with_tool(() => {
+    expect run_command("{demo} --driver=--on") == failure(1, "no driver is named --on")
+    write_file("--on", demo_history)
+    expect run_command("--on 2027-02-10 -- policy.json --on") == run_command(demo)
   })
 }
