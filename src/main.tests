@@ -828,3 +828,17 @@ test "a value or a file that's spelled like an option isn't a repeat" with scena
     expect run_command("--on 2027-02-10 -- policy.json --on") == run_command(demo)
   })
 }
+
+test "a lock on an earlier day of the month is refused for that reason" with scenarios {
+  policy = demo_policy
+    .replace(`"2026-11-01", "measure_months": 1`, `"2026-10-31", "measure_months": 6`)
+    .replace(`"2027-01-01", "lock_months": 3`, `"2027-04-30", "lock_months": 12`)
+  with_tool(() => {
+    write_file("policy.json", policy)
+    expect run_command(in_march) == failure(
+      1,
+      `policy.json: "regular": when lock_from's month is just measure_months after measure_from's,`
+        + " its day of the month can't be earlier than measure_from's",
+    )
+  })
+}
