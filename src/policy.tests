@@ -98,3 +98,39 @@ test "any policy gives a newcomer both kinds of period, or runs out of calendar"
   expect periods.map(period => period.kind) == [:newcomer, :regular]
   expect periods.all(period => period.measured.first >= hired)
 }
+
+fn refusal_of(measure_from: Day, months: Int, lock_from: Day) -> Text {
+  policy = """
+    \{
+      "weekly_hours": 30,
+      "break_weeks": 13,
+      "regular": \{"measure_from": "{measure_from}", "measure_months": {months}, "lock_from": "{lock_from}", "lock_months": 1},
+      "newcomer": \{"measure_from": "hire_day", "measure_months": 1, "wait_months": 0, "lock_months": 1}
+    }
+    """
+  _ = json.decode_strict<Policy>(policy) catch e { return "{e.public_message()}" }
+  "accepted"
+}
+
+test "a lock is refused for a reason that's true of it, from any day of a year" {
+  months = each(1, 6, 12)
+  for number in Int(on("2027-01-01"))..=Int(on("2028-02-29")) {
+    measure_from = Day(number)
+    after_measuring = measure_from.plus_months(months)
+    for wait in -2..=3 {
+      lock_from = Day(Int(after_measuring) + wait)
+      reason = refusal_of(measure_from, months, lock_from)
+      is_on_an_earlier_day = lock_from.date().month == after_measuring.date().month
+        and lock_from.date().day < measure_from.date().day
+      overlaps = wait < 0
+      expect (reason == "accepted") == not (overlaps or is_on_an_earlier_day)
+      expect reason.contains("must begin after the measuring ends") == overlaps
+      expect reason.contains("day of the month") == (is_on_an_earlier_day and not overlaps)
+    }
+  }
+}
+
+test "measuring that runs past the calendar's end overlaps any lock" {
+  expect refusal_of(on("9999-12-31"), each(1, 120_000), on("9999-12-31"))
+    .contains("must begin after the measuring ends")
+}
