@@ -87,7 +87,7 @@ A JSON file, with every field required but `threshold_changes`. The demo's perio
 
 - `weekly_hours` is the threshold, the average that earns coverage. It's 0 to 168, with up to two decimal places.
 - `break_weeks` is how long a driver has to be away to be rehired as a newcomer.
-- `regular` gives any one of the company's periods. The others repeat every `lock_months`, before and after it.
+- `regular` gives any one of the company's periods. The others repeat every `lock_months`, before and after it. Its lock has to begin after its measuring ends. And when `lock_from`'s month is just `measure_months` after `measure_from`'s, its day of the month can't be earlier than `measure_from`'s, since those days can overlap in other months. So 6 months from 2026-10-31 end on April 29, but can lock from May 1 at the earliest.
 - `newcomer` measures from `hire_day`, or from the `first_of_month` on or after it. Its lock begins on the first of the month after the measuring ends, plus `wait_months`.
 - `threshold_changes` puts each entry's `weekly_hours` in force from its `from` day until the next entry's. Before the earliest, the policy's own is in force. Entries may be in any order. A wrong one, or two with the same `from`, refuses the policy.
 
@@ -207,4 +207,4 @@ If the later date is the driver's last day, that day is still offered if it was 
 - Printing a statement, which drivers it leaves out, and which ranges are refused are tested by examples.
 - Reading the policy, the table that `--driver` prints, exit codes, and which day and reason a refusal names are tested by examples. A simulation checks that a failed read or write never passes for a whole roster or statement. A script runs the built command on 1,000 drivers and 720,000 shifts, for the roster and for ten years of each form, and again with 3,360 threshold changes.
 
-The ranges of a policy's numbers and a shift's hours, that a regular lock begins after its measuring ends, and that no two threshold changes have the same day, are checked at run time, as each is read or built.
+The ranges of a policy's numbers and a shift's hours, the two rules on when a regular lock begins, and that no two threshold changes have the same day, are checked at run time, as each is read or built.

@@ -1,7 +1,7 @@
 // The company's thresholds, and the periods that it measures drivers over.
 import json { Json }
 import ./average { WeeklyHours }
-import ./calendar { Day, MonthDay, Span, months_follow_on }
+import ./calendar { Day, MonthDay, OutsideCalendar, Span, months_follow_on }
 
 part schedule
 
@@ -71,8 +71,10 @@ internal spec fn Policy.is_in_force(self, threshold: WeeklyHours, day: Day) -> B
 // Any one of the company's regular periods. The others come before and after it, one for every
 // `lock_months`, so that each lock begins as the last one ends.
 pub data Regular { measure_from: Day, measure_months: Months, lock_from: Day, lock_months: Months }
-  where is_months_before(measure_from, measure_months, lock_from),
-    "the lock must begin after the measuring ends"
+  where ends_before(measure_from, measure_months, lock_from),
+    "the lock must begin after the measuring ends",
+    is_months_before(measure_from, measure_months, lock_from),
+    "when lock_from's month is just measure_months after measure_from's, its day of the month can't be earlier than measure_from's"
 
 // A newcomer's lock begins on the first of the month after the measuring ends, plus `wait_months`.
 pub data Newcomer {
@@ -90,11 +92,20 @@ pub type Kind = newcomer | regular
 // The hours worked in `measured` decide the driver's standing throughout `locked`.
 pub data Period { kind: Kind, measured: Span, locked: Span } where measured.last < locked.first
 
+// Whether the months that begin on `first` are over before `later`.
+fn ends_before(first: Day, months: Months, later: Day) -> Bool {
+  next = first.plus_months(months) catch OutsideCalendar(_) { return false }
+  next <= later
+}
+
 // This compares days of the month, since a short month could hide an overlap that other periods of
 // the same schedule would have.
 fn is_months_before(earlier: Day, months: Months, later: Day) -> Bool {
   claim result == not later.month_day()
     .is_before(MonthDay { month: earlier.month_day().month + months, day: earlier.month_day().day })
+
+  // So this alone decides which policies are accepted, and `ends_before` just chooses the reason.
+  claim if result { ends_before(earlier, months, later) }
 
   apart = earlier.months_until(later)
   apart > months or apart == months and earlier.date().day <= later.date().day
