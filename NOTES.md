@@ -1,10 +1,5 @@
 # Notes
 
-## Open questions
-**Is it right that a period is held to the threshold of its last measured day?** The ticket for `threshold_changes` says that drivers are held to a new threshold from its day on. Going by the report's date would break rules below, so the program keeps those rules in two cases:
-- A period that finished before the change keeps its result, even if its lock begins after the change. Judging it again would end a lock, or change a past day (1, 11, 12).
-- A period that will finish on or after the change is held to it already, even in a report from before that day. Otherwise the hours needed would be wrong (6).
-
 SPEC.md is a short brief. Where it's silent, the program follows the look-back method of US employer health coverage, which the brief resembles, or else favors the driver.
 
 ## Rules that must always hold
