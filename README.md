@@ -204,7 +204,8 @@ If the later date is the driver's last day, that day is still offered if it was 
 
 - Reading the CSV and printing the roster are tested by examples, and against a day-by-day model on random fleets, from shuffled rows to printed cells.
 - The same model checks whole standings, stretches, changes and months on random policies and careers, with and without threshold changes.
+- That no line is lost inside another row (16), and that a history is refused exactly when two of its names look alike (17), are tested on random files.
 - Printing a statement, which drivers it leaves out, and which ranges are refused are tested by examples.
-- Reading the policy, the table that `--driver` prints, exit codes, and which day and reason a refusal names are tested by examples. A simulation checks that a failed read or write never passes for a whole roster or statement. A script runs the built command on 1,000 drivers and 720,000 shifts, for the roster and for ten years of each form, and again with 3,360 threshold changes.
+- Reading the policy, the table that `--driver` prints, repeated options, exit codes, and which day and reason a refusal names are tested by examples. A simulation checks that a failed read or write never passes for a whole roster or statement. A script runs the built command on 1,000 drivers and 720,000 shifts, for the roster and for ten years of each form, and again with 3,360 threshold changes.
 
 The ranges of a policy's numbers and a shift's hours, the two rules on when a regular lock begins, and that no two threshold changes have the same day, are checked at run time, as each is read or built.

@@ -87,6 +87,17 @@ awk 'BEGIN {
 "$PROGRAM" policy.json on_leave.csv --on 2027-01-08 > out
 expect_rows 1000 '^d[0-9]+ +eligible through 2027-12-31 '
 
+# That leave runs on through a transfer, and past the odd drivers' departure.
+awk 'BEGIN {
+  for (driver = 0; driver < 1000; driver++) {
+    printf "d%d,departure,2025-06-25,,\nd%d,hire,2025-06-26,,\n", driver, driver
+    if (driver % 2) printf "d%d,departure,2026-12-25,,\n", driver
+  }
+}' | cat on_leave.csv - > moved.csv
+"$PROGRAM" policy.json moved.csv --on 2027-01-08 > out
+expect_rows 500 '^d[0-9]*[02468] +eligible through 2027-12-31 '
+expect_rows 500 '^d[0-9]*[13579] +departed on 2026-12-25 +- +-$'
+
 # A roster that was cut short mustn't pass for a whole one.
 if [ -c /dev/full ]; then
   status=0
