@@ -97,8 +97,6 @@ proof fn the_same_days_finish_alike(
     replay(policy, other, hired, today) returns after and agree_where_finished(before, after)
   }
 
-  past_days_are_known(history, today)
-  past_days_are_known(other, today)
   prove every period: Period {
     if period.is_finished(today) {
       judge(policy, history, period, today) == judge(policy, other, period, today)

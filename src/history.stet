@@ -107,7 +107,6 @@ pub fn History.of(take events: List<Event>) -> History fails Inconsistent {
 
     proof what_fits_is_consistent(history, events[..at], event)
     proof later_events_mend_nothing(events, at + 1)
-    prove events[..at + 1] == events[..at] + [event]
     history.record(event, edit day_hours)
   }
 

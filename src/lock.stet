@@ -187,6 +187,7 @@ pub proof fn the_same_past_has_the_same_days(a: History, b: History, today: Day)
 
   claim have_same_days(a, b, today)
 
+  // The two know the same by today, and what each knows of a past day is all that it has.
   the_same_is_known(a, b, today)
   past_days_are_known(a, today)
   past_days_are_known(b, today)
