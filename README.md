@@ -21,7 +21,7 @@ It exits with 1 if it refuses the policy, the history or the driver's name, 2 fo
 
 ## Statements
 
-Add `--from FIRST --to LAST` to print a statement as CSV, in place of the roster. The range includes both ends, has at most 3,660 days, and may lie before, after or across `--on`. Events that begin after `--on` still aren't known. `--driver NAME` limits a statement to one driver.
+Add `--from FIRST --to LAST` to print a statement as CSV, in place of the roster. The range includes both ends, has at most 3,660 days, and may lie before, after or across `--on`. Events that begin after `--on` still aren't known, so a driver who has left is taken to stay away, and any other to stay on. `--driver NAME` limits a statement to one driver.
 
 Each day from a driver's first known hire has the first of these states that fits:
 
@@ -88,8 +88,8 @@ A JSON file, with every field required but `threshold_changes`. The demo's perio
 - `weekly_hours` is the threshold, the average that earns coverage. It's 0 to 168, with up to two decimal places.
 - `break_weeks` is how long a driver has to be away to be rehired as a newcomer.
 - `regular` gives any one of the company's periods. The others repeat every `lock_months`, before and after it. Its lock has to begin after its measuring ends. And when `lock_from`'s month is just `measure_months` after `measure_from`'s, its day of the month can't be earlier than `measure_from`'s, since those days can overlap in other months. So 6 months from 2026-10-31 end on April 29, but can lock from May 1 at the earliest.
-- `newcomer` measures from `hire_day`, or from the `first_of_month` on or after it. Its lock begins on the first of the month after the measuring ends, plus `wait_months`.
-- `threshold_changes` puts each entry's `weekly_hours` in force from its `from` day until the next entry's. Before the earliest, the policy's own is in force. Entries may be in any order. A wrong one, or two with the same `from`, refuses the policy.
+- `newcomer` measures from `hire_day`, or from the `first_of_month` on or after it. Its lock begins on the first of the month after the measuring ends, plus `wait_months`. If that lock would end before the driver's first regular lock begins, it's extended to meet it, whichever way it came out.
+- `threshold_changes` puts each entry's `weekly_hours` in force from its `from` day until the next entry's. Before the earliest, the policy's own is in force. Entries may be in any order. A wrong one, or two with the same `from` even if they agree, refuses the policy.
 
 **A period is held to the threshold that's in force on its last measured day,** for all of its days. That decides who qualifies, the hours needed, and which days of leave are left out. Above, the period that ends on 2026-10-14 is held to 30, and its lock stands through 2027. The one that ends on 2027-10-14 is held to 32, and its hours needed say so even in a report from before July.
 
@@ -169,18 +169,18 @@ Two limits apply throughout:
 - From the first lock after that fresh start until the report's date, every day employed is in the lock of a period that has finished (7).
 
 **The threshold**
-- A period's threshold is that of the latest change that's dated on or before its last measured day, or the policy's own if there's none (14). That's "the threshold" in all that follows.
-- The order of the changes makes no difference to a standing, or to any day's state (15).
+- A period's threshold is that of the latest change that's dated on or before its last measured day, or the policy's own if there's none (13). That's "the threshold" in all that follows.
+- The order of the changes makes no difference to a standing, or to any day's state (13).
 - Entering or withdrawing a change that's dated after a report leaves that report's status and offered days as they were. It can alter the hours needed.
 
 **A standing**
 - A day is left out, with its hours, exactly when it's in protected leave and its shifts come to a seventh of the threshold or less. Overlapping leave counts once (3).
-- A period qualifies exactly when it has finished, and the weekly average of the days that aren't left out reaches the threshold, with nothing rounded (4). If every day is left out, it qualifies with no hours.
-- Working a seventh of a period's threshold or less on a day of leave gives that period the same average and result as not working that day. If that's so for each period that measures the day, the whole standing is the same (9).
-- With the same shifts, more leave never takes away an offered day. With the same leave, more hours on any days never do (3, 10).
+- A period qualifies exactly when it has finished, and the weekly average of the days that aren't left out reaches the threshold, with nothing rounded (4). If every day is left out, it has no average, and qualifies with no hours.
+- Working a seventh of a period's threshold or less on a day of leave gives that period the same average and result as not working that day. If that's so for each period that measures the day, the whole standing is the same (3).
+- With the same shifts, more leave never takes away an offered day. With the same leave, more hours on any days never do (9).
 - A driver who hasn't departed is offered exactly the days, from the report's date on, that are in the lock of some period that qualified. So an overlap favors the driver (2).
 - A driver who has departed is offered nothing after their last day, even by a report on that day (5). Their periods are exactly those that had finished by then.
-- From their last day until any rehire, a driver has the same standing, and each day the same state, as if their leave had ended on that last day (18).
+- From their last day until any rehire, a driver has the same standing, and each day the same state, as if their leave had ended on that last day (16).
 - "Eligible through" is the end of the current run of earned days. "Not eligible through" is the day before the next lock that has been earned or is still being measured.
 - "Hours needed" is the least that would qualify if it were worked outside the leave that has begun, given the shifts so far (6). There may be too few days left to work it. A shown average is rounded down.
 - `History.of` and `Standing.of` never panic, and `Standing.of` always ends. It can fail only on a date that's within a few of the policy's periods of the end of the year 9999.
@@ -195,16 +195,16 @@ If the later date is the driver's last day, that day is still offered if it was 
 
 **A timeline**
 - Every day from the first known hire has the first state that fits in the table under Statements, and no earlier day has any. Days past the last regular lock that a standing lists are taken to be in the locks of periods still to come.
-- A day up to the timeline's date is covered exactly when that day's own standing offers it. A later day is covered exactly when the standing on that date offers it (11).
-- A day up to that date keeps its state in every later timeline, whatever events begin afterward (12). It's never undecided, and it's departed exactly when the driver wasn't employed on it.
-- A range's stretches are exactly its days, in order, in the longest runs of one state. Its changes and months are exactly those that the same days give. So no state depends on the range or the form (13).
+- A day up to the timeline's date is covered exactly when that day's own standing offers it. A later day is covered exactly when the standing on that date offers it (10).
+- A day up to that date keeps its state in every later timeline, whatever events begin afterward (11). It's never undecided, and it's departed exactly when the driver wasn't employed on it.
+- A range's stretches are exactly its days, in order, in the longest runs of one state. Its changes and months are exactly those that the same days give. So no state depends on the range or the form (12).
 - `Timeline.of` never panics, and always ends. Like `Standing.of`, it can fail only near the end of the year 9999.
 
 ## What's only tested
 
 - Reading the CSV and printing the roster are tested by examples, and against a day-by-day model on random fleets, from shuffled rows to printed cells.
 - The same model checks whole standings, stretches, changes and months on random policies and careers, with and without threshold changes.
-- That no line is lost inside another row (16), and that a history is refused exactly when two of its names look alike (17), are tested on random files.
+- That no line is lost inside another row (14), and that a history is refused exactly when two of its names look alike (15), are tested on random files.
 - Printing a statement, which drivers it leaves out, and which ranges are refused are tested by examples.
 - Reading the policy, the table that `--driver` prints, repeated options, exit codes, and which day and reason a refusal names are tested by examples. A simulation checks that a failed read or write never passes for a whole roster or statement. A script runs the built command on 1,000 drivers and 720,000 shifts, for the roster and for ten years of each form, and again with 3,360 threshold changes.
 
