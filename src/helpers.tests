@@ -46,3 +46,25 @@ pub fn yearly() -> Policy {
     },
   }
 }
+
+// A policy as its file would have it, so it may be one that's refused. Unless it's told otherwise,
+// it measures each month for the month that follows.
+pub fn policy_json(
+  weekly_hours: Int = 30,
+  threshold_changes: Str? = none,
+  break_weeks: Int = 13,
+  measure_from: Str = "2027-02-01",
+  measure_months: Int = 1,
+  lock_from: Str = "2027-03-01",
+  newcomer_lock_months: Int = 1,
+) -> Text {
+  changes = threshold_changes.map(list => "\"threshold_changes\": {list},") else ""
+  """
+    \{
+      "weekly_hours": {weekly_hours}, {changes}
+      "break_weeks": {break_weeks},
+      "regular": \{"measure_from": "{measure_from}", "measure_months": {measure_months}, "lock_from": "{lock_from}", "lock_months": 1},
+      "newcomer": \{"measure_from": "hire_day", "measure_months": 1, "wait_months": 0, "lock_months": {newcomer_lock_months}}
+    }
+    """
+}

@@ -1,10 +1,12 @@
 // These tests run the real main on a simulated machine that has the demo's files.
 import server/scenarios { CommandResult, run_command, start_command, write_file }
 import ./average { Hours }
+import ./helpers { policy_json }
 
 const demo_policy: [u8] = embed "../demo/policy.json"
 const demo_history: [u8] = embed "../demo/history.csv"
 const demo = "policy.json history.csv --on 2027-02-10"
+const in_march = "policy.json history.csv --on 2027-03-15"
 
 fn with_tool(scene: fn()) {
   scenarios.run(
@@ -14,6 +16,22 @@ fn with_tool(scene: fn()) {
     scene,
   )
 }
+
+fn write_policy(contents: [u8]) { write_file("policy.json", contents) }
+
+// If there are `notes`, the file has one more column, which begins with them.
+fn write_history(rows: [Text], notes: [Str] = []) {
+  var lines: List<Text> = ["driver,event,date,hours,through"] + rows
+  if not notes.is_empty() {
+    for at, edit line in lines {
+      line.add(if at == 0 { ",note" } else { ",{notes.get(at - 1) else ""}" })
+    }
+  }
+
+  write_file("history.csv", "{lines.join("\n")}\n")
+}
+
+fn printed(lines: Str) -> CommandResult { CommandResult { stdout: "{lines}\n" } }
 
 fn failure(exit_code: u8, message: Str) -> CommandResult {
   CommandResult { exit_code, stderr: "benefits: {message}\n" }
@@ -29,9 +47,7 @@ test "the demo's roster" with scenarios {
     eli     not eligible through 2027-02-28  2027-03-01 to 2027-05-31  100.00 in 2027-02-01 to 2027-02-28
     fay     departed on 2026-12-18           -                         -
     """
-  with_tool(() => {
-    expect run_command(demo) == CommandResult { stdout: "{roster}\n" }
-  })
+  with_tool(() => { expect run_command(demo) == printed(roster) })
 }
 
 test "an earlier date leaves out later hires, and shows both of a newcomer's targets"
@@ -41,8 +57,7 @@ test "an earlier date leaves out later hires, and shows both of a newcomer's tar
     eli     not eligible through 2026-09-30  -               128.58 in 2026-09-01 to 2026-09-30; 128.58 in 2026-11-01 to 2026-11-30
     """
   with_tool(() => {
-    expect run_command("policy.json history.csv --on 2026-09-10")
-      == CommandResult { stdout: "{roster}\n" }
+    expect run_command("policy.json history.csv --on 2026-09-10") == printed(roster)
   })
 }
 
@@ -57,7 +72,7 @@ test "one driver's periods" with scenarios {
     regular   2027-02-01 to 2027-02-28    0.00           0       -  needs 120.00  2027-04-01 to 2027-06-30
     """
   with_tool(() => {
-    expect run_command("{demo} --driver ben") == CommandResult { stdout: "{explanation}\n" }
+    expect run_command("{demo} --driver ben") == printed(explanation)
     expect run_command("{demo} --driver cruz").stdout
       .contains("40.00          21   31.11  qualified")
     expect run_command("{demo} --driver dee").stdout
@@ -85,20 +100,17 @@ test "spaces around the name after --driver are ignored, as they are in the hist
 
 test "a wrong policy is refused" with scenarios {
   with_tool(() => {
-    write_file("policy.json", demo_policy.replace("2027-01-01", "2026-11-30"))
+    write_policy(demo_policy.replace("2027-01-01", "2026-11-30"))
     expect run_command(demo)
       == failure(1, `policy.json: "regular": the lock must begin after the measuring ends`)
 
-    write_file(
-      "policy.json",
-      demo_policy.replace(`"break_weeks": 13`, `"break_weeks": 13, "brake_weeks": 26`),
-    )
+    write_policy(demo_policy.replace(`"break_weeks": 13`, `"break_weeks": 13, "brake_weeks": 26`))
     expect run_command(demo) == failure(
       1,
       `policy.json: "brake_weeks": line 3: brake_weeks isn't allowed here. Did you mean break_weeks?`,
     )
 
-    write_file("policy.json", demo_policy.replace(": 30,", ": 169,"))
+    write_policy(demo_policy.replace(": 30,", ": 169,"))
     expect run_command(demo) == failure(1, `policy.json: "weekly_hours": must be 0 to 168`)
   })
 }
@@ -117,24 +129,6 @@ test "a wrong history is refused" with scenarios {
   })
 }
 
-// Measures each month, for the month that follows.
-fn write_monthly_policy(weekly_hours: Int, threshold_changes: Str? = none) {
-  changes = threshold_changes.map(list => "\"threshold_changes\": {list},") else ""
-  policy = """
-    \{
-      "weekly_hours": {weekly_hours}, {changes}
-      "break_weeks": 13,
-      "regular": \{"measure_from": "2027-02-01", "measure_months": 1, "lock_from": "2027-03-01", "lock_months": 1},
-      "newcomer": \{"measure_from": "hire_day", "measure_months": 1, "wait_months": 0, "lock_months": 1}
-    }
-    """
-  write_file("policy.json", policy)
-}
-
-fn write_history(rows: [Text]) {
-  write_file("history.csv", "driver,event,date,hours,through\n{rows.join("\n")}\n")
-}
-
 // A row for a shift on each of these days of February 2027.
 fn february_shifts(name: Str, days: [Int], hours: Str) -> List<Text> {
   days.map(day => "{name},shift,2027-02-{day.zero_pad(2)},{hours},")
@@ -151,14 +145,14 @@ test "light work during leave doesn't raise the average" with scenarios {
     regular   2027-03-01 to 2027-03-31   0.00           0       -  needs 132.86  2027-04-01 to 2027-04-30
     """
   with_tool(() => {
-    write_monthly_policy(30)
+    write_policy(policy_json())
     write_history(
       february_shifts("ana", [1, 2, 3, 4, 5, 8, 9, 10, 11, 12], "5.00")
         + february_shifts("ana", [15, 16, 17, 18, 19, 22, 23, 24, 25, 26], "4.00")
         + ["ana,hire,2027-02-01,,", "ana,protected_leave,2027-02-15,,2027-02-28"]
     )
     expect run_command("policy.json history.csv --on 2027-03-01 --driver ana")
-      == CommandResult { stdout: "{explanation}\n" }
+      == printed(explanation)
   })
 }
 
@@ -173,14 +167,14 @@ test "a long shift on the day that leave begins counts, with its day" with scena
     regular   2027-03-01 to 2027-03-31   0.00           0       -  needs 132.86  2027-04-01 to 2027-04-30
     """
   with_tool(() => {
-    write_monthly_policy(30)
+    write_policy(policy_json())
     write_history(
       february_shifts("ben", [1, 2, 3, 8, 9, 10], "9.00")
         + ["ben,shift,2027-02-15,12.00,", "ben,shift,2027-02-20,1.00,"]
         + ["ben,hire,2027-02-01,,", "ben,protected_leave,2027-02-15,,2027-02-28"]
     )
     expect run_command("policy.json history.csv --on 2027-03-01 --driver ben")
-      == CommandResult { stdout: "{explanation}\n" }
+      == printed(explanation)
   })
 }
 
@@ -195,7 +189,7 @@ test "a leave day's shifts are added up, and exactly a seventh is left out" with
     regular   2027-03-01 to 2027-03-31   0.00           0       -  needs 124.00  2027-04-01 to 2027-04-30
     """
   with_tool(() => {
-    write_monthly_policy(28)
+    write_policy(policy_json(weekly_hours: 28))
     write_history(
       february_shifts("cruz", [1, 2, 3, 4, 8, 9, 10, 11], "7.00") + [
         "cruz,hire,2027-02-01,,", "cruz,protected_leave,2027-02-15,,2027-02-21",
@@ -204,7 +198,7 @@ test "a leave day's shifts are added up, and exactly a seventh is left out" with
       ]
     )
     expect run_command("policy.json history.csv --on 2027-03-01 --driver cruz")
-      == CommandResult { stdout: "{explanation}\n" }
+      == printed(explanation)
   })
 }
 
@@ -218,7 +212,7 @@ test "a seventh isn't rounded, and a leave day's later shift isn't known yet" wi
     regular   2027-02-01 to 2027-02-28  44.29           6       -  needs 50.00  2027-03-01 to 2027-03-31
     """
   with_tool(() => {
-    write_monthly_policy(30)
+    write_policy(policy_json())
     write_history(
       february_shifts("dee", [1, 2, 3, 8, 9], "8.00") + [
         "dee,hire,2027-02-01,,", "dee,protected_leave,2027-02-15,,2027-02-21",
@@ -226,7 +220,7 @@ test "a seventh isn't rounded, and a leave day's later shift isn't known yet" wi
       ]
     )
     expect run_command("policy.json history.csv --on 2027-02-17 --driver dee")
-      == CommandResult { stdout: "{explanation}\n" }
+      == printed(explanation)
   })
 }
 
@@ -237,15 +231,14 @@ test "light work during leave neither spoils a period nor earns one" with scenar
     fay     not eligible through 2027-03-31  -                         132.86 in 2027-03-01 to 2027-03-31
     """
   with_tool(() => {
-    write_monthly_policy(30)
+    write_policy(policy_json())
     write_history(
       february_shifts("eli", [3, 10], "1.00")
         + february_shifts("fay", [1, 2, 3, 4, 8, 9, 10, 11, 15, 16], "3.00")
         + ["eli,hire,2027-02-01,,", "eli,protected_leave,2027-02-01,,2027-02-28"]
         + ["fay,hire,2027-02-01,,", "fay,protected_leave,2027-02-01,,2027-02-21"]
     )
-    expect run_command("policy.json history.csv --on 2027-03-01")
-      == CommandResult { stdout: "{roster}\n" }
+    expect run_command("policy.json history.csv --on 2027-03-01") == printed(roster)
   })
 }
 
@@ -256,19 +249,18 @@ test "a day of exactly 24 hours is accepted, and its identical rows all count" w
     hal     not eligible through 2027-02-28  -               96.00 in 2027-02-01 to 2027-02-28; 96.00 in 2027-02-01 to 2027-02-28
     """
   with_tool(() => {
-    write_monthly_policy(30)
+    write_policy(policy_json())
     write_history(
       february_shifts("gus", [3, 3, 3], "8.00")
         + ["gus,hire,2027-02-01,,", "hal,hire,2027-02-01,,", "hal,shift,2027-02-03,24.00,"]
     )
-    expect run_command("policy.json history.csv --on 2027-02-10")
-      == CommandResult { stdout: "{roster}\n" }
+    expect run_command("policy.json history.csv --on 2027-02-10") == printed(roster)
   })
 }
 
 test "a day of more than 24 hours is refused, whatever the report's date" with scenarios {
   with_tool(() => {
-    write_monthly_policy(30)
+    write_policy(policy_json())
     write_history([
       "gus,hire,2027-02-01,,",
       "gus,shift,2027-02-02,8.00,",
@@ -287,7 +279,7 @@ test "a day of more than 24 hours is refused, whatever the report's date" with s
 
 test "a period past the calendar's end is refused" with scenarios {
   with_tool(() => {
-    write_file("history.csv", "driver,event,date,hours,through\nana,hire,9999-12-31,,\n")
+    write_history(["ana,hire,9999-12-31,,"])
     expect run_command("policy.json history.csv --on 9999-12-31")
       == failure(1, "a period would fall outside the years 0 to 9999")
   })
@@ -336,16 +328,9 @@ fn ten_shifts(name: Str, first: Str, hours: Str) -> List<Text> {
 // to start over, dee takes one that's just long enough, eli leaves for good, and fay is hired in
 // April.
 fn with_statement_fleet(scene: fn()) {
-  policy = """
-    \{
-      "weekly_hours": 30,
-      "break_weeks": 4,
-      "regular": \{"measure_from": "2027-01-01", "measure_months": 1, "lock_from": "2027-03-01", "lock_months": 1},
-      "newcomer": \{"measure_from": "hire_day", "measure_months": 1, "wait_months": 0, "lock_months": 2}
-    }
-    """
+  policy = policy_json(break_weeks: 4, measure_from: "2027-01-01", newcomer_lock_months: 2)
   with_tool(() => {
-    write_file("policy.json", policy)
+    write_policy(policy)
     write_history(
       ten_shifts("ana", "2027-01-04", "14.00")
         + ten_shifts("ana", "2027-03-01", "14.00")
@@ -378,8 +363,6 @@ fn with_statement_fleet(scene: fn()) {
 }
 
 const in_april = "policy.json history.csv --on 2027-04-10"
-
-fn printed(lines: Str) -> CommandResult { CommandResult { stdout: "{lines}\n" } }
 
 test "a statement's stretches" with scenarios {
   stretches = """
@@ -573,7 +556,7 @@ test "a higher threshold decides who qualifies, and the hours needed" with scena
     ben     not eligible through 2027-03-31  -                         141.72 in 2027-03-01 to 2027-03-31
     """
   with_tool(() => {
-    write_monthly_policy(30, `[{"from": "2027-02-01", "weekly_hours": 32}]`)
+    write_policy(policy_json(threshold_changes: `[{"from": "2027-02-01", "weekly_hours": 32}]`))
     write_near_miss(128)
     expect run_command("policy.json history.csv --on 2027-03-01") == printed(roster)
   })
@@ -585,7 +568,7 @@ test "a change in the middle of a period isn't prorated" with scenarios {
     ana     not eligible through 2027-02-28  -               60.00 in 2027-02-01 to 2027-02-28; 60.00 in 2027-02-01 to 2027-02-28
     """
   with_tool(() => {
-    write_monthly_policy(30, `[{"from": "2027-02-15", "weekly_hours": 25}]`)
+    write_policy(policy_json(threshold_changes: `[{"from": "2027-02-15", "weekly_hours": 25}]`))
     write_history(hired("ana") + month_of_work("ana", "2027-02", 40))
     expect run_command("policy.json history.csv --on {each("2027-02-14", "2027-02-15")}")
       == printed(roster)
@@ -599,7 +582,7 @@ test "a change on a period's last day applies to all of it" with scenarios {
     ben     not eligible through 2027-03-31  -                         121.79 in 2027-03-01 to 2027-03-31
     """
   with_tool(() => {
-    write_monthly_policy(30, `[{"from": "2027-02-28", "weekly_hours": 27.5}]`)
+    write_policy(policy_json(threshold_changes: `[{"from": "2027-02-28", "weekly_hours": 27.5}]`))
     write_near_miss(110)
     expect run_command("policy.json history.csv --on 2027-02-28") == printed(roster)
   })
@@ -612,7 +595,9 @@ test "the policy's own threshold holds until the earliest change, if there is on
     ben     not eligible through 2027-03-31  -                         132.86 in 2027-03-01 to 2027-03-31
     """
   with_tool(() => {
-    write_monthly_policy(30, each(`[{"from": "2028-01-01", "weekly_hours": 35}]`, "[]"))
+    write_policy(
+      policy_json(threshold_changes: each(`[{"from": "2028-01-01", "weekly_hours": 35}]`, "[]"))
+    )
     write_near_miss(120)
     expect run_command("policy.json history.csv --on 2027-03-01") == printed(roster)
   })
@@ -629,7 +614,7 @@ test "a new threshold decides which days of leave are left out" with scenarios {
     regular   2027-03-01 to 2027-03-31    0.00           0       -  needs 155.00  2027-04-01 to 2027-04-30
     """
   with_tool(() => {
-    write_monthly_policy(30, `[{"from": "2027-01-01", "weekly_hours": 35}]`)
+    write_policy(policy_json(threshold_changes: `[{"from": "2027-01-01", "weekly_hours": 35}]`))
     write_history(
       hired("cruz") + month_of_work("cruz", "2027-02", 104.99) + [
         "cruz,protected_leave,2027-02-21,,2027-02-28", "cruz,shift,2027-02-22,5.00,",
@@ -651,7 +636,7 @@ test "a statement follows changes that are out of order" with scenarios {
     ben,none,none,full,undecided
     """
   with_tool(() => {
-    write_monthly_policy(30, changes)
+    write_policy(policy_json(threshold_changes: changes))
     write_history(
       hired("ana")
         + month_of_work("ana", "2027-02", 112)
@@ -667,14 +652,13 @@ test "a statement follows changes that are out of order" with scenarios {
 }
 
 test "two changes from the same day are refused, even if they agree" with scenarios {
+  changes =
+    `[{"from": "2027-07-01", "weekly_hours": 32}, {"from": "2027-01-01", "weekly_hours": 28},`
+      + ` {"from": "2027-07-01", "weekly_hours": `
+      + each("32", "33")
+      + "}]"
   with_tool(() => {
-    write_monthly_policy(
-      30,
-      `[{"from": "2027-07-01", "weekly_hours": 32}, {"from": "2027-01-01", "weekly_hours": 28},`
-        + ` {"from": "2027-07-01", "weekly_hours": `
-        + each("32", "33")
-        + "}]",
-    )
+    write_policy(policy_json(threshold_changes: changes))
     expect run_command(demo)
       == failure(1, `policy.json: "threshold_changes": two entries are from the same day`)
   })
@@ -706,24 +690,17 @@ test "a wrong change is refused, and its field is named" with scenarios {
     ("null", "", "is null"),
   )
   with_tool(() => {
-    write_monthly_policy(30, changes)
+    write_policy(policy_json(threshold_changes: changes))
     expect run_command(demo) == failure(1, "policy.json: \"threshold_changes{path}\": {reason}")
   })
 }
 
-const in_march = "policy.json history.csv --on 2027-03-15"
-
 // A hire on 2027-02-01, and just the 120 hours that February takes.
 fn just_enough(name: Str) -> List<Text> { hired(name) + month_of_work(name, "2027-02", 120) }
 
-fn write_noted_history(rows: [Text], notes: [Str]) {
-  lines = List.filled_by(rows.size, at => "{rows[at]},{notes.get(at) else ""}\n")
-  write_file("history.csv", "driver,event,date,hours,through,note\n{lines.join("")}")
-}
-
 test "two ditto marks are refused, at the row that has the first" with scenarios {
   with_tool(() => {
-    write_noted_history(just_enough("ana"), ["", "airport", `"`, `"`])
+    write_history(just_enough("ana"), notes: ["", "airport", `"`, `"`])
     expect run_command(in_march) == failure(
       1,
       "history.csv: line 4: a quote isn't closed on its line, and a cell can't have a line break",
@@ -750,13 +727,13 @@ test "a driver may quit or be transferred during leave" with scenarios {
     ben     eligible through 2027-06-30  2027-04-25 to 2027-06-30  132.86 in 2027-05-01 to 2027-05-31
     """
   with_tool(() => {
-    write_noted_history(
+    write_history(
       just_enough("ana")
         + ["ana,protected_leave,2027-03-10,,2027-05-31", "ana,departure,2027-04-20,,"]
         + just_enough("ben")
         + ["ben,protected_leave,2027-03-01,,2027-03-10", "ben,departure,2027-03-05,,"]
         + ["ben,hire,2027-03-06,,"],
-      ["", `"airport, then ""depot"""`],
+      notes: ["", `"airport, then ""depot"""`],
     )
     expect run_command("policy.json history.csv --on 2027-04-25") == printed(roster)
   })
@@ -834,7 +811,7 @@ test "a lock on an earlier day of the month is refused for that reason" with sce
     .replace(`"2026-11-01", "measure_months": 1`, `"2026-10-31", "measure_months": 6`)
     .replace(`"2027-01-01", "lock_months": 3`, `"2027-04-30", "lock_months": 12`)
   with_tool(() => {
-    write_file("policy.json", policy)
+    write_policy(policy)
     expect run_command(in_march) == failure(
       1,
       `policy.json: "regular": when lock_from's month is just measure_months after measure_from's,`

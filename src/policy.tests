@@ -1,5 +1,5 @@
 import ./calendar { OutsideCalendar }
-import ./helpers { change, on, span, yearly }
+import ./helpers { change, on, policy_json, span, yearly }
 
 fn schedule(policy: Policy, hired: Text, today: Text) -> List<Text> {
   policy.periods(on(hired), on(today))
@@ -100,14 +100,8 @@ test "any policy gives a newcomer both kinds of period, or runs out of calendar"
 }
 
 fn refusal_of(measure_from: Day, months: Int, lock_from: Day) -> Text {
-  policy = """
-    \{
-      "weekly_hours": 30,
-      "break_weeks": 13,
-      "regular": \{"measure_from": "{measure_from}", "measure_months": {months}, "lock_from": "{lock_from}", "lock_months": 1},
-      "newcomer": \{"measure_from": "hire_day", "measure_months": 1, "wait_months": 0, "lock_months": 1}
-    }
-    """
+  policy =
+    policy_json(measure_from: "{measure_from}", measure_months: months, lock_from: "{lock_from}")
   _ = json.decode_strict<Policy>(policy) catch e { return "{e.public_message()}" }
   "accepted"
 }
