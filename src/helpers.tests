@@ -1,5 +1,5 @@
 // Short ways to write the values that tests need.
-import ./average { Shift, ShiftHours, WeeklyHours }
+import ./average { Hours, Shift, ShiftHours, WeeklyHours }
 import ./calendar { Day, Span }
 import ./history { Event }
 import ./policy { Newcomer, Policy, Regular, ThresholdChange }
@@ -21,7 +21,25 @@ pub fn daily(first: Text, last: Text, hours: ShiftHours) -> List<Event> {
   events
 }
 
+// Just these hours, as a shift of 12 on each day from `first`, and then one for the rest.
+pub fn hours_from(first: Text, hours: Hours) -> List<Event> {
+  List.filled_by(hours.units.ceil_div(1200), at => Event.shift(Shift {
+    day: on(first) + Day(at),
+    hours: min(hours - Hours(12 * at), 12),
+  }))
+}
+
 pub fn leave_over(first: Text, last: Text) -> Event { :protected_leave(span(first, last)) }
+
+// A driver's events, as rows of a history's file. The name is written as it's given.
+pub fn rows_of(name: Str, events: [Event]) -> List<Text> {
+  events.map(event => match event {
+    :hire(day) => "{name},hire,{day},,"
+    :shift(shift) => "{name},shift,{shift.day},{shift.hours},"
+    :protected_leave(leave) => "{name},protected_leave,{leave.first},,{leave.last}"
+    :departure(day) => "{name},departure,{day},,"
+  })
+}
 
 pub fn change(from: Text, weekly_hours: WeeklyHours) -> ThresholdChange {
   ThresholdChange { from: on(from), weekly_hours }

@@ -1,7 +1,8 @@
 // These tests run the real main on a simulated machine that has the demo's files.
 import server/scenarios { CommandResult, run_command, start_command, write_file }
 import ./average { Hours }
-import ./helpers { policy_json }
+import ./helpers { daily, departure, hire, hours_from, leave_over, policy_json, rows_of, shift_on }
+import ./history { Event }
 
 const demo_policy: [u8] = embed "../demo/policy.json"
 const demo_history: [u8] = embed "../demo/history.csv"
@@ -29,6 +30,11 @@ fn write_history(rows: [Text], notes: [Str] = []) {
   }
 
   write_file("history.csv", "{lines.join("\n")}\n")
+}
+
+// A hire on 2027-02-01, and just these hours in February. At 30 a week, that month takes 120.
+fn first_month(hours: Hours) -> List<Event> {
+  [hire("2027-02-01")] + hours_from("2027-02-01", hours)
 }
 
 fn printed(lines: Str) -> CommandResult { CommandResult { stdout: "{lines}\n" } }
@@ -129,11 +135,6 @@ test "a wrong history is refused" with scenarios {
   })
 }
 
-// A row for a shift on each of these days of February 2027.
-fn february_shifts(name: Str, days: [Int], hours: Str) -> List<Text> {
-  days.map(day => "{name},shift,2027-02-{day.zero_pad(2)},{hours},")
-}
-
 test "light work during leave doesn't raise the average" with scenarios {
   explanation = """
     Driver  Standing                         Offer coverage  Hours needed
@@ -146,11 +147,12 @@ test "light work during leave doesn't raise the average" with scenarios {
     """
   with_tool(() => {
     write_policy(policy_json())
-    write_history(
-      february_shifts("ana", [1, 2, 3, 4, 5, 8, 9, 10, 11, 12], "5.00")
-        + february_shifts("ana", [15, 16, 17, 18, 19, 22, 23, 24, 25, 26], "4.00")
-        + ["ana,hire,2027-02-01,,", "ana,protected_leave,2027-02-15,,2027-02-28"]
-    )
+    events = daily("2027-02-01", "2027-02-05", 5)
+      + daily("2027-02-08", "2027-02-12", 5)
+      + daily("2027-02-15", "2027-02-19", 4)
+      + daily("2027-02-22", "2027-02-26", 4)
+      + [hire("2027-02-01"), leave_over("2027-02-15", "2027-02-28")]
+    write_history(rows_of("ana", events))
     expect run_command("policy.json history.csv --on 2027-03-01 --driver ana")
       == printed(explanation)
   })
@@ -168,11 +170,11 @@ test "a long shift on the day that leave begins counts, with its day" with scena
     """
   with_tool(() => {
     write_policy(policy_json())
-    write_history(
-      february_shifts("ben", [1, 2, 3, 8, 9, 10], "9.00")
-        + ["ben,shift,2027-02-15,12.00,", "ben,shift,2027-02-20,1.00,"]
-        + ["ben,hire,2027-02-01,,", "ben,protected_leave,2027-02-15,,2027-02-28"]
-    )
+    events = daily("2027-02-01", "2027-02-03", 9)
+      + daily("2027-02-08", "2027-02-10", 9)
+      + [shift_on("2027-02-15", 12), shift_on("2027-02-20", 1)]
+      + [hire("2027-02-01"), leave_over("2027-02-15", "2027-02-28")]
+    write_history(rows_of("ben", events))
     expect run_command("policy.json history.csv --on 2027-03-01 --driver ben")
       == printed(explanation)
   })
@@ -190,13 +192,15 @@ test "a leave day's shifts are added up, and exactly a seventh is left out" with
     """
   with_tool(() => {
     write_policy(policy_json(weekly_hours: 28))
-    write_history(
-      february_shifts("cruz", [1, 2, 3, 4, 8, 9, 10, 11], "7.00") + [
-        "cruz,hire,2027-02-01,,", "cruz,protected_leave,2027-02-15,,2027-02-21",
-        "cruz,protected_leave,2027-02-18,,2027-02-28", "cruz,shift,2027-02-16,4.00,",
-        "cruz,shift,2027-02-19,2.00,", "cruz,shift,2027-02-19,2.01,",
-      ]
-    )
+    events = daily("2027-02-01", "2027-02-04", 7) + daily("2027-02-08", "2027-02-11", 7) + [
+      hire("2027-02-01"),
+      leave_over("2027-02-15", "2027-02-21"),
+      leave_over("2027-02-18", "2027-02-28"),
+      shift_on("2027-02-16", 4),
+      shift_on("2027-02-19", 2),
+      shift_on("2027-02-19", 2.01),
+    ]
+    write_history(rows_of("cruz", events))
     expect run_command("policy.json history.csv --on 2027-03-01 --driver cruz")
       == printed(explanation)
   })
@@ -213,12 +217,14 @@ test "a seventh isn't rounded, and a leave day's later shift isn't known yet" wi
     """
   with_tool(() => {
     write_policy(policy_json())
-    write_history(
-      february_shifts("dee", [1, 2, 3, 8, 9], "8.00") + [
-        "dee,hire,2027-02-01,,", "dee,protected_leave,2027-02-15,,2027-02-21",
-        "dee,shift,2027-02-15,4.28,", "dee,shift,2027-02-17,4.29,", "dee,shift,2027-02-19,8.00,",
-      ]
-    )
+    events = daily("2027-02-01", "2027-02-03", 8) + daily("2027-02-08", "2027-02-09", 8) + [
+      hire("2027-02-01"),
+      leave_over("2027-02-15", "2027-02-21"),
+      shift_on("2027-02-15", 4.28),
+      shift_on("2027-02-17", 4.29),
+      shift_on("2027-02-19", 8),
+    ]
+    write_history(rows_of("dee", events))
     expect run_command("policy.json history.csv --on 2027-02-17 --driver dee")
       == printed(explanation)
   })
@@ -232,12 +238,17 @@ test "light work during leave neither spoils a period nor earns one" with scenar
     """
   with_tool(() => {
     write_policy(policy_json())
-    write_history(
-      february_shifts("eli", [3, 10], "1.00")
-        + february_shifts("fay", [1, 2, 3, 4, 8, 9, 10, 11, 15, 16], "3.00")
-        + ["eli,hire,2027-02-01,,", "eli,protected_leave,2027-02-01,,2027-02-28"]
-        + ["fay,hire,2027-02-01,,", "fay,protected_leave,2027-02-01,,2027-02-21"]
-    )
+    eli = [
+      shift_on("2027-02-03", 1),
+      shift_on("2027-02-10", 1),
+      hire("2027-02-01"),
+      leave_over("2027-02-01", "2027-02-28"),
+    ]
+    fay = daily("2027-02-01", "2027-02-04", 3)
+      + daily("2027-02-08", "2027-02-11", 3)
+      + daily("2027-02-15", "2027-02-16", 3)
+      + [hire("2027-02-01"), leave_over("2027-02-01", "2027-02-21")]
+    write_history(rows_of("eli", eli) + rows_of("fay", fay))
     expect run_command("policy.json history.csv --on 2027-03-01") == printed(roster)
   })
 }
@@ -251,8 +262,8 @@ test "a day of exactly 24 hours is accepted, and its identical rows all count" w
   with_tool(() => {
     write_policy(policy_json())
     write_history(
-      february_shifts("gus", [3, 3, 3], "8.00")
-        + ["gus,hire,2027-02-01,,", "hal,hire,2027-02-01,,", "hal,shift,2027-02-03,24.00,"]
+      rows_of("gus", List.filled(3, shift_on("2027-02-03", 8)) + [hire("2027-02-01")])
+        + rows_of("hal", [hire("2027-02-01"), shift_on("2027-02-03", 24)])
     )
     expect run_command("policy.json history.csv --on 2027-02-10") == printed(roster)
   })
@@ -261,14 +272,14 @@ test "a day of exactly 24 hours is accepted, and its identical rows all count" w
 test "a day of more than 24 hours is refused, whatever the report's date" with scenarios {
   with_tool(() => {
     write_policy(policy_json())
-    write_history([
-      "gus,hire,2027-02-01,,",
-      "gus,shift,2027-02-02,8.00,",
-      "zelda,hire,2027-02-01,,",
-      "zelda,shift,2027-02-17,12.00,",
-      "zelda,shift,2027-02-18,8.00,",
-      "zelda,shift,2027-02-17,12.01,",
-    ])
+    write_history(
+      rows_of("gus", [hire("2027-02-01"), shift_on("2027-02-02", 8)]) + rows_of("zelda", [
+        hire("2027-02-01"),
+        shift_on("2027-02-17", 12),
+        shift_on("2027-02-18", 8),
+        shift_on("2027-02-17", 12.01),
+      ])
+    )
     options = each("--on 2027-02-10", "--on 2027-03-01", "--on 2027-03-01 --driver gus")
     expect run_command("policy.json history.csv {options}") == failure(
       1,
@@ -279,7 +290,7 @@ test "a day of more than 24 hours is refused, whatever the report's date" with s
 
 test "a period past the calendar's end is refused" with scenarios {
   with_tool(() => {
-    write_history(["ana,hire,9999-12-31,,"])
+    write_history(rows_of("ana", [hire("9999-12-31")]))
     expect run_command("policy.json history.csv --on 9999-12-31")
       == failure(1, "a period would fall outside the years 0 to 9999")
   })
@@ -318,45 +329,32 @@ test "a reader that goes away ends the tool with 141" with scenarios {
   })
 }
 
-// Ten shifts, on the days from `first` on.
-fn ten_shifts(name: Str, first: Str, hours: Str) -> List<Text> {
-  start = Day.read(first) else panic("a test has a wrong date")
-  List.filled_by(10, at => "{name},shift,{Day(Int(start) + at)},{hours},")
-}
-
 // Runs the tool on a fleet in which ana departs in May, cruz takes a break that's a day too short
 // to start over, dee takes one that's just long enough, eli leaves for good, and fay is hired in
 // April.
 fn with_statement_fleet(scene: fn()) {
   policy = policy_json(break_weeks: 4, measure_from: "2027-01-01", newcomer_lock_months: 2)
+  january = daily("2027-01-04", "2027-01-13", 14) + [hire("2027-01-01")]
+  ana = january
+    + daily("2027-03-01", "2027-03-10", 14)
+    + daily("2027-04-01", "2027-04-10", 14)
+    + [departure("2027-05-20")]
+  ben = daily("2027-02-15", "2027-02-24", 12) + [hire("2027-01-15")]
+  cruz = january + [departure("2027-02-10"), hire("2027-03-10")]
+  dee = january
+    + daily("2027-03-15", "2027-03-24", 14)
+    + [departure("2027-02-10"), hire("2027-03-11")]
+  eli = daily("2027-01-04", "2027-01-06", 10)
+    + [hire("2027-01-01"), leave_over("2027-01-08", "2027-01-31"), departure("2027-03-31")]
   with_tool(() => {
     write_policy(policy)
     write_history(
-      ten_shifts("ana", "2027-01-04", "14.00")
-        + ten_shifts("ana", "2027-03-01", "14.00")
-        + ten_shifts("ana", "2027-04-01", "14.00")
-        + ten_shifts("ben", "2027-02-15", "12.00")
-        + ten_shifts("cruz", "2027-01-04", "14.00")
-        + ten_shifts("dee", "2027-01-04", "14.00")
-        + ten_shifts("dee", "2027-03-15", "14.00")
-        + [
-          "ana,hire,2027-01-01,,",
-          "ana,departure,2027-05-20,,",
-          "ben,hire,2027-01-15,,",
-          "cruz,hire,2027-01-01,,",
-          "cruz,departure,2027-02-10,,",
-          "cruz,hire,2027-03-10,,",
-          "dee,hire,2027-01-01,,",
-          "dee,departure,2027-02-10,,",
-          "dee,hire,2027-03-11,,",
-          `"eli, jr",hire,2027-01-01,,`,
-          `"eli, jr",shift,2027-01-04,10.00,`,
-          `"eli, jr",shift,2027-01-05,10.00,`,
-          `"eli, jr",shift,2027-01-06,10.00,`,
-          `"eli, jr",protected_leave,2027-01-08,,2027-01-31`,
-          `"eli, jr",departure,2027-03-31,,`,
-          "fay,hire,2027-04-11,,",
-        ]
+      rows_of("ana", ana)
+        + rows_of("ben", ben)
+        + rows_of("cruz", cruz)
+        + rows_of("dee", dee)
+        + rows_of(`"eli, jr"`, eli)
+        + rows_of("fay", [hire("2027-04-11")])
     )
     scene()
   })
@@ -433,7 +431,7 @@ test "a last day is employed, and a driver who's employed on no day has no stret
 test "a statement quotes a name only where CSV needs it" with scenarios {
   with_tool(() => {
     name = each("Zoë O'Neil", "=1+1", "-", `"a ""b"""`)
-    write_history(["{name},hire,2027-02-01,,"])
+    write_history(rows_of(name, [hire("2027-02-01")]))
     expect run_command("{demo} --from 2027-02-01 --to 2027-02-01")
       == printed("driver,from,through,state\n{name},2027-02-01,2027-02-01,waiting")
   })
@@ -528,25 +526,9 @@ test "--months needs whole months, and can't go with --changes" with scenarios {
   })
 }
 
-// A hire on 2027-02-01.
-fn hired(name: Str) -> List<Text> { ["{name},hire,2027-02-01,,"] }
-
-// Rows for these hours, as shifts of 12 from the first of the month, and then one for the rest.
-fn month_of_work(name: Str, month: Str, hours: Hours) -> List<Text> {
-  List.filled_by(
-    hours.units.ceil_div(1200),
-    at => "{name},shift,{month}-{(at + 1).zero_pad(2)},{min(hours - Hours(12 * at), 12)},",
-  )
-}
-
 // Ana works just these hours in February, and ben a hundredth less.
 fn write_near_miss(hours: Hours) {
-  write_history(
-    hired("ana")
-      + month_of_work("ana", "2027-02", hours)
-      + hired("ben")
-      + month_of_work("ben", "2027-02", hours - 0.01)
-  )
+  write_history(rows_of("ana", first_month(hours)) + rows_of("ben", first_month(hours - 0.01)))
 }
 
 test "a higher threshold decides who qualifies, and the hours needed" with scenarios {
@@ -569,7 +551,7 @@ test "a change in the middle of a period isn't prorated" with scenarios {
     """
   with_tool(() => {
     write_policy(policy_json(threshold_changes: `[{"from": "2027-02-15", "weekly_hours": 25}]`))
-    write_history(hired("ana") + month_of_work("ana", "2027-02", 40))
+    write_history(rows_of("ana", first_month(40)))
     expect run_command("policy.json history.csv --on {each("2027-02-14", "2027-02-15")}")
       == printed(roster)
   })
@@ -615,12 +597,12 @@ test "a new threshold decides which days of leave are left out" with scenarios {
     """
   with_tool(() => {
     write_policy(policy_json(threshold_changes: `[{"from": "2027-01-01", "weekly_hours": 35}]`))
-    write_history(
-      hired("cruz") + month_of_work("cruz", "2027-02", 104.99) + [
-        "cruz,protected_leave,2027-02-21,,2027-02-28", "cruz,shift,2027-02-22,5.00,",
-        "cruz,shift,2027-02-23,5.01,",
-      ]
-    )
+    events = first_month(104.99) + [
+      leave_over("2027-02-21", "2027-02-28"),
+      shift_on("2027-02-22", 5),
+      shift_on("2027-02-23", 5.01),
+    ]
+    write_history(rows_of("cruz", events))
     expect run_command("policy.json history.csv --on 2027-03-01 --driver cruz")
       == printed(explanation)
   })
@@ -638,12 +620,8 @@ test "a statement follows changes that are out of order" with scenarios {
   with_tool(() => {
     write_policy(policy_json(threshold_changes: changes))
     write_history(
-      hired("ana")
-        + month_of_work("ana", "2027-02", 112)
-        + month_of_work("ana", "2027-03", 123.99)
-        + hired("ben")
-        + month_of_work("ben", "2027-02", 111.99)
-        + month_of_work("ben", "2027-03", 124)
+      rows_of("ana", first_month(112) + hours_from("2027-03-01", 123.99))
+        + rows_of("ben", first_month(111.99) + hours_from("2027-03-01", 124))
     )
     expect run_command(
       "policy.json history.csv --on 2027-03-31 --from 2027-02-01 --to 2027-05-31 --months"
@@ -695,12 +673,9 @@ test "a wrong change is refused, and its field is named" with scenarios {
   })
 }
 
-// A hire on 2027-02-01, and just the 120 hours that February takes.
-fn just_enough(name: Str) -> List<Text> { hired(name) + month_of_work(name, "2027-02", 120) }
-
 test "two ditto marks are refused, at the row that has the first" with scenarios {
   with_tool(() => {
-    write_history(just_enough("ana"), notes: ["", "airport", `"`, `"`])
+    write_history(rows_of("ana", first_month(120)), notes: ["", "airport", `"`, `"`])
     expect run_command(in_march) == failure(
       1,
       "history.csv: line 4: a quote isn't closed on its line, and a cell can't have a line break",
@@ -711,7 +686,10 @@ test "two ditto marks are refused, at the row that has the first" with scenarios
 test "a rehire under a look-alike name is refused, and both names are given" with scenarios {
   with_tool(() => {
     name = each("Ana", "ana\u{a0}")
-    write_history(just_enough("ana") + ["ana,departure,2027-03-05,,", "{name},hire,2027-03-10,,"])
+    write_history(
+      rows_of("ana", first_month(120) + [departure("2027-03-05")])
+        + rows_of(name, [hire("2027-03-10")])
+    )
     expect run_command("{in_march} {each("", "--driver ana")}") == failure(
       1,
       "history.csv: drivers \"ana\" and \"{name}\" differ only in capitals, or in the spaces or"
@@ -726,13 +704,11 @@ test "a driver may quit or be transferred during leave" with scenarios {
     ana     departed on 2027-04-20       -                         -
     ben     eligible through 2027-06-30  2027-04-25 to 2027-06-30  132.86 in 2027-05-01 to 2027-05-31
     """
+  quit = [leave_over("2027-03-10", "2027-05-31"), departure("2027-04-20")]
+  transfer = [leave_over("2027-03-01", "2027-03-10"), departure("2027-03-05"), hire("2027-03-06")]
   with_tool(() => {
     write_history(
-      just_enough("ana")
-        + ["ana,protected_leave,2027-03-10,,2027-05-31", "ana,departure,2027-04-20,,"]
-        + just_enough("ben")
-        + ["ben,protected_leave,2027-03-01,,2027-03-10", "ben,departure,2027-03-05,,"]
-        + ["ben,hire,2027-03-06,,"],
+      rows_of("ana", first_month(120) + quit) + rows_of("ben", first_month(120) + transfer),
       notes: ["", `"airport, then ""depot"""`],
     )
     expect run_command("policy.json history.csv --on 2027-04-25") == printed(roster)
@@ -740,13 +716,9 @@ test "a driver may quit or be transferred during leave" with scenarios {
 }
 
 // A driver works 60 hours, goes on leave, quits on February 10, and is rehired on the 24th.
-fn write_break_in_leave(name: Str, leave_through: Str) {
-  write_history(
-    hired(name)
-      + month_of_work(name, "2027-02", 60)
-      + ["{name},protected_leave,2027-02-08,,{leave_through}"]
-      + ["{name},departure,2027-02-10,,", "{name},hire,2027-02-24,,"]
-  )
+fn write_break_in_leave(name: Str, leave_through: Text) {
+  away = [leave_over("2027-02-08", leave_through), departure("2027-02-10"), hire("2027-02-24")]
+  write_history(rows_of(name, first_month(60) + away))
 }
 
 test "leave inside a short break is left out, and the break's other days count" with scenarios {
@@ -792,7 +764,7 @@ test "an option that's given twice is a wrong command line, even with the same v
     option => not option.starts_with(name)
   )
   with_tool(() => {
-    write_history(just_enough("ana") + just_enough("ben"))
+    write_history(rows_of("ana", first_month(120)) + rows_of("ben", first_month(120)))
     expect run_command("{name}{first} policy.json history.csv {others.join(" ")} {name}{again}")
       == failure(2, "{name} was given twice")
   })

@@ -5,6 +5,7 @@ import time
 import ./average { Average, Hours, Shift, WeeklyHours }
 import ./calendar { Day, Span, calendar_end }
 import ./fleet { FleetReader }
+import ./helpers { rows_of }
 import ./history { Event, History }
 import ./policy { Newcomer, Period, Policy, Regular, ThresholdChange }
 import ./report
@@ -463,15 +464,6 @@ test "from their last day on, a driver is answered as if their leave had ended o
   }
 }
 
-fn csv_row(name: Str, event: Event) -> Text {
-  match event {
-    :hire(day) => "{name},hire,{day},,"
-    :shift(shift) => "{name},shift,{shift.day},{shift.hours},"
-    :protected_leave(leave) => "{name},protected_leave,{leave.first},,{leave.last}"
-    :departure(day) => "{name},departure,{day},,"
-  }
-}
-
 fn model_cells(name: Text, standing: Standing) -> List<Text> {
   status = match standing.status {
     :eligible(through) => "eligible through {through}"
@@ -504,7 +496,7 @@ test "a fleet's roster, from its shuffled CSV rows, matches the model's" (seed: 
   for name in ["ana", "ben", "cruz"] {
     (diary, events) = random_career(edit rng)
     diaries[name] = diary
-    rows.extend(events.map(event => csv_row(name, event)))
+    rows.extend(rows_of(name, events))
   }
 
   rng.shuffle(edit rows)
