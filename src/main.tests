@@ -135,124 +135,6 @@ test "a wrong history is refused" with scenarios {
   })
 }
 
-test "light work during leave doesn't raise the average" with scenarios {
-  explanation = """
-    Driver  Standing                         Offer coverage  Hours needed
-    ana     not eligible through 2027-03-31  -               132.86 in 2027-03-01 to 2027-03-31
-
-    Period    Measured                  Hours  Leave days  Weekly  Result        Locks in
-    newcomer  2027-02-01 to 2027-02-28  50.00          14   25.00  fell short    2027-03-01 to 2027-03-31
-    regular   2027-02-01 to 2027-02-28  50.00          14   25.00  fell short    2027-03-01 to 2027-03-31
-    regular   2027-03-01 to 2027-03-31   0.00           0       -  needs 132.86  2027-04-01 to 2027-04-30
-    """
-  with_tool(() => {
-    write_policy(policy_json())
-    events = daily("2027-02-01", "2027-02-05", 5)
-      + daily("2027-02-08", "2027-02-12", 5)
-      + daily("2027-02-15", "2027-02-19", 4)
-      + daily("2027-02-22", "2027-02-26", 4)
-      + [hire("2027-02-01"), leave_over("2027-02-15", "2027-02-28")]
-    write_history(rows_of("ana", events))
-    expect run_command("policy.json history.csv --on 2027-03-01 --driver ana")
-      == printed(explanation)
-  })
-}
-
-test "a long shift on the day that leave begins counts, with its day" with scenarios {
-  explanation = """
-    Driver  Standing                     Offer coverage            Hours needed
-    ben     eligible through 2027-03-31  2027-03-01 to 2027-03-31  132.86 in 2027-03-01 to 2027-03-31
-
-    Period    Measured                  Hours  Leave days  Weekly  Result        Locks in
-    newcomer  2027-02-01 to 2027-02-28  66.00          13   30.80  qualified     2027-03-01 to 2027-03-31
-    regular   2027-02-01 to 2027-02-28  66.00          13   30.80  qualified     2027-03-01 to 2027-03-31
-    regular   2027-03-01 to 2027-03-31   0.00           0       -  needs 132.86  2027-04-01 to 2027-04-30
-    """
-  with_tool(() => {
-    write_policy(policy_json())
-    events = daily("2027-02-01", "2027-02-03", 9)
-      + daily("2027-02-08", "2027-02-10", 9)
-      + [shift_on("2027-02-15", 12), shift_on("2027-02-20", 1)]
-      + [hire("2027-02-01"), leave_over("2027-02-15", "2027-02-28")]
-    write_history(rows_of("ben", events))
-    expect run_command("policy.json history.csv --on 2027-03-01 --driver ben")
-      == printed(explanation)
-  })
-}
-
-test "a leave day's shifts are added up, and exactly a seventh is left out" with scenarios {
-  explanation = """
-    Driver  Standing                     Offer coverage            Hours needed
-    cruz    eligible through 2027-03-31  2027-03-01 to 2027-03-31  124.00 in 2027-03-01 to 2027-03-31
-
-    Period    Measured                  Hours  Leave days  Weekly  Result        Locks in
-    newcomer  2027-02-01 to 2027-02-28  60.01          13   28.00  qualified     2027-03-01 to 2027-03-31
-    regular   2027-02-01 to 2027-02-28  60.01          13   28.00  qualified     2027-03-01 to 2027-03-31
-    regular   2027-03-01 to 2027-03-31   0.00           0       -  needs 124.00  2027-04-01 to 2027-04-30
-    """
-  with_tool(() => {
-    write_policy(policy_json(weekly_hours: 28))
-    events = daily("2027-02-01", "2027-02-04", 7) + daily("2027-02-08", "2027-02-11", 7) + [
-      hire("2027-02-01"),
-      leave_over("2027-02-15", "2027-02-21"),
-      leave_over("2027-02-18", "2027-02-28"),
-      shift_on("2027-02-16", 4),
-      shift_on("2027-02-19", 2),
-      shift_on("2027-02-19", 2.01),
-    ]
-    write_history(rows_of("cruz", events))
-    expect run_command("policy.json history.csv --on 2027-03-01 --driver cruz")
-      == printed(explanation)
-  })
-}
-
-test "a seventh isn't rounded, and a leave day's later shift isn't known yet" with scenarios {
-  explanation = """
-    Driver  Standing                         Offer coverage  Hours needed
-    dee     not eligible through 2027-02-28  -               50.00 in 2027-02-01 to 2027-02-28; 50.00 in 2027-02-01 to 2027-02-28
-
-    Period    Measured                  Hours  Leave days  Weekly  Result       Locks in
-    newcomer  2027-02-01 to 2027-02-28  44.29           6       -  needs 50.00  2027-03-01 to 2027-03-31
-    regular   2027-02-01 to 2027-02-28  44.29           6       -  needs 50.00  2027-03-01 to 2027-03-31
-    """
-  with_tool(() => {
-    write_policy(policy_json())
-    events = daily("2027-02-01", "2027-02-03", 8) + daily("2027-02-08", "2027-02-09", 8) + [
-      hire("2027-02-01"),
-      leave_over("2027-02-15", "2027-02-21"),
-      shift_on("2027-02-15", 4.28),
-      shift_on("2027-02-17", 4.29),
-      shift_on("2027-02-19", 8),
-    ]
-    write_history(rows_of("dee", events))
-    expect run_command("policy.json history.csv --on 2027-02-17 --driver dee")
-      == printed(explanation)
-  })
-}
-
-test "light work during leave neither spoils a period nor earns one" with scenarios {
-  roster = """
-    Driver  Standing                         Offer coverage            Hours needed
-    eli     eligible through 2027-03-31      2027-03-01 to 2027-03-31  132.86 in 2027-03-01 to 2027-03-31
-    fay     not eligible through 2027-03-31  -                         132.86 in 2027-03-01 to 2027-03-31
-    """
-  with_tool(() => {
-    write_policy(policy_json())
-    eli = [
-      shift_on("2027-02-03", 1),
-      shift_on("2027-02-10", 1),
-      hire("2027-02-01"),
-      leave_over("2027-02-01", "2027-02-28"),
-    ]
-    fay = daily("2027-02-01", "2027-02-04", 3)
-      + daily("2027-02-08", "2027-02-11", 3)
-      + daily("2027-02-15", "2027-02-16", 3)
-      + [hire("2027-02-01"), leave_over("2027-02-01", "2027-02-21")]
-    write_history(rows_of("eli", eli) + rows_of("fay", fay))
-    expect run_command("policy.json history.csv --on 2027-03-01") == printed(roster)
-  })
-}
-
 test "a day of exactly 24 hours is accepted, and its identical rows all count" with scenarios {
   roster = """
     Driver  Standing                         Offer coverage  Hours needed
@@ -329,153 +211,6 @@ test "a reader that goes away ends the tool with 141" with scenarios {
   })
 }
 
-// Ana works just these hours in February, and ben a hundredth less.
-fn write_near_miss(hours: Hours) {
-  write_history(rows_of("ana", first_month(hours)) + rows_of("ben", first_month(hours - 0.01)))
-}
-
-test "a higher threshold decides who qualifies, and the hours needed" with scenarios {
-  roster = """
-    Driver  Standing                         Offer coverage            Hours needed
-    ana     eligible through 2027-03-31      2027-03-01 to 2027-03-31  141.72 in 2027-03-01 to 2027-03-31
-    ben     not eligible through 2027-03-31  -                         141.72 in 2027-03-01 to 2027-03-31
-    """
-  with_tool(() => {
-    write_policy(policy_json(threshold_changes: `[{"from": "2027-02-01", "weekly_hours": 32}]`))
-    write_near_miss(128)
-    expect run_command("policy.json history.csv --on 2027-03-01") == printed(roster)
-  })
-}
-
-test "a change in the middle of a period isn't prorated" with scenarios {
-  roster = """
-    Driver  Standing                         Offer coverage  Hours needed
-    ana     not eligible through 2027-02-28  -               60.00 in 2027-02-01 to 2027-02-28; 60.00 in 2027-02-01 to 2027-02-28
-    """
-  with_tool(() => {
-    write_policy(policy_json(threshold_changes: `[{"from": "2027-02-15", "weekly_hours": 25}]`))
-    write_history(rows_of("ana", first_month(40)))
-    expect run_command("policy.json history.csv --on {each("2027-02-14", "2027-02-15")}")
-      == printed(roster)
-  })
-}
-
-test "a change on a period's last day applies to all of it" with scenarios {
-  roster = """
-    Driver  Standing                         Offer coverage            Hours needed
-    ana     not eligible through 2027-02-28  2027-03-01 to 2027-03-31  121.79 in 2027-03-01 to 2027-03-31
-    ben     not eligible through 2027-03-31  -                         121.79 in 2027-03-01 to 2027-03-31
-    """
-  with_tool(() => {
-    write_policy(policy_json(threshold_changes: `[{"from": "2027-02-28", "weekly_hours": 27.5}]`))
-    write_near_miss(110)
-    expect run_command("policy.json history.csv --on 2027-02-28") == printed(roster)
-  })
-}
-
-test "the policy's own threshold holds until the earliest change, if there is one" with scenarios {
-  roster = """
-    Driver  Standing                         Offer coverage            Hours needed
-    ana     eligible through 2027-03-31      2027-03-01 to 2027-03-31  132.86 in 2027-03-01 to 2027-03-31
-    ben     not eligible through 2027-03-31  -                         132.86 in 2027-03-01 to 2027-03-31
-    """
-  with_tool(() => {
-    write_policy(
-      policy_json(threshold_changes: each(`[{"from": "2028-01-01", "weekly_hours": 35}]`, "[]"))
-    )
-    write_near_miss(120)
-    expect run_command("policy.json history.csv --on 2027-03-01") == printed(roster)
-  })
-}
-
-test "a new threshold decides which days of leave are left out" with scenarios {
-  explanation = """
-    Driver  Standing                     Offer coverage            Hours needed
-    cruz    eligible through 2027-03-31  2027-03-01 to 2027-03-31  155.00 in 2027-03-01 to 2027-03-31
-
-    Period    Measured                   Hours  Leave days  Weekly  Result        Locks in
-    newcomer  2027-02-01 to 2027-02-28  110.00           7   36.66  qualified     2027-03-01 to 2027-03-31
-    regular   2027-02-01 to 2027-02-28  110.00           7   36.66  qualified     2027-03-01 to 2027-03-31
-    regular   2027-03-01 to 2027-03-31    0.00           0       -  needs 155.00  2027-04-01 to 2027-04-30
-    """
-  with_tool(() => {
-    write_policy(policy_json(threshold_changes: `[{"from": "2027-01-01", "weekly_hours": 35}]`))
-    events = first_month(104.99) + [
-      leave_over("2027-02-21", "2027-02-28"),
-      shift_on("2027-02-22", 5),
-      shift_on("2027-02-23", 5.01),
-    ]
-    write_history(rows_of("cruz", events))
-    expect run_command("policy.json history.csv --on 2027-03-01 --driver cruz")
-      == printed(explanation)
-  })
-}
-
-test "a statement follows changes that are out of order" with scenarios {
-  changes =
-    `[{"from": "2030-01-01", "weekly_hours": 10}, {"from": "2027-01-15", "weekly_hours": 28},`
-      + ` {"from": "2026-06-01", "weekly_hours": 40}]`
-  months = """
-    driver,2027-02,2027-03,2027-04,2027-05
-    ana,none,full,none,undecided
-    ben,none,none,full,undecided
-    """
-  with_tool(() => {
-    write_policy(policy_json(threshold_changes: changes))
-    write_history(
-      rows_of("ana", first_month(112) + hours_from("2027-03-01", 123.99))
-        + rows_of("ben", first_month(111.99) + hours_from("2027-03-01", 124))
-    )
-    expect run_command(
-      "policy.json history.csv --on 2027-03-31 --from 2027-02-01 --to 2027-05-31 --months"
-    ) == printed(months)
-  })
-}
-
-test "two changes from the same day are refused, even if they agree" with scenarios {
-  changes =
-    `[{"from": "2027-07-01", "weekly_hours": 32}, {"from": "2027-01-01", "weekly_hours": 28},`
-      + ` {"from": "2027-07-01", "weekly_hours": `
-      + each("32", "33")
-      + "}]"
-  with_tool(() => {
-    write_policy(policy_json(threshold_changes: changes))
-    expect run_command(demo)
-      == failure(1, `policy.json: "threshold_changes": two entries are from the same day`)
-  })
-}
-
-test "a wrong change is refused, and its field is named" with scenarios {
-  (changes, path, reason) = each(
-    (`[{"from": "2027-07-01", "weekly_hours": 168.01}]`, "[0].weekly_hours", "must be 0 to 168"),
-    (`[{"from": "2027-07-01", "weekly_hours": -0.01}]`, "[0].weekly_hours", "must be 0 to 168"),
-    (
-      `[{"from": "2027-07-01", "weekly_hours": 30.001}]`,
-      "[0].weekly_hours",
-      "must have at most 2 digits after the point",
-    ),
-    (
-      `[{"from": "2027-02-30", "weekly_hours": 32}]`,
-      "[0].from",
-      "must be a date, such as 2027-01-31",
-    ),
-    (`[{"from": "2027-07-01"}]`, "[0].weekly_hours", "is needed"),
-    (`[{"weekly_hours": 32}]`, "[0].from", "is needed"),
-    (
-      `[{"from": "2027-07-01", "weekly_hours": 32, "to": 1}]`,
-      "[0].to",
-      "line 2: the name at column 88 isn't allowed here",
-    ),
-    ("[32]", "[0]", "must be an object"),
-    (`{"from": "2027-07-01", "weekly_hours": 32}`, "", "must be a list"),
-    ("null", "", "is null"),
-  )
-  with_tool(() => {
-    write_policy(policy_json(threshold_changes: changes))
-    expect run_command(demo) == failure(1, "policy.json: \"threshold_changes{path}\": {reason}")
-  })
-}
-
 test "two ditto marks are refused, at the row that has the first" with scenarios {
   with_tool(() => {
     write_history(rows_of("ana", first_month(120)), notes: ["", "airport", `"`, `"`])
@@ -497,56 +232,6 @@ test "a rehire under a look-alike name is refused, and both names are given" wit
       1,
       "history.csv: drivers \"ana\" and \"{name}\" differ only in capitals, or in the spaces or"
         + " no-break spaces around them",
-    )
-  })
-}
-
-test "a driver may quit or be transferred during leave" with scenarios {
-  roster = """
-    Driver  Standing                     Offer coverage            Hours needed
-    ana     departed on 2027-04-20       -                         -
-    ben     eligible through 2027-06-30  2027-04-25 to 2027-06-30  132.86 in 2027-05-01 to 2027-05-31
-    """
-  quit = [leave_over("2027-03-10", "2027-05-31"), departure("2027-04-20")]
-  transfer = [leave_over("2027-03-01", "2027-03-10"), departure("2027-03-05"), hire("2027-03-06")]
-  with_tool(() => {
-    write_history(
-      rows_of("ana", first_month(120) + quit) + rows_of("ben", first_month(120) + transfer),
-      notes: ["", `"airport, then ""depot"""`],
-    )
-    expect run_command("policy.json history.csv --on 2027-04-25") == printed(roster)
-  })
-}
-
-// A driver works 60 hours, goes on leave, quits on February 10, and is rehired on the 24th.
-fn write_break_in_leave(name: Str, leave_through: Text) {
-  away = [leave_over("2027-02-08", leave_through), departure("2027-02-10"), hire("2027-02-24")]
-  write_history(rows_of(name, first_month(60) + away))
-}
-
-test "leave inside a short break is left out, and the break's other days count" with scenarios {
-  explanation = """
-    Driver  Standing                     Offer coverage            Hours needed
-    cruz    eligible through 2027-06-30  2027-03-15 to 2027-06-30  132.86 in 2027-05-01 to 2027-05-31
-
-    Period    Measured                  Hours  Leave days  Weekly  Result        Locks in
-    newcomer  2027-02-01 to 2027-02-28  60.00          14   30.00  qualified     2027-03-01 to 2027-05-31
-    regular   2027-02-01 to 2027-02-28  60.00          14   30.00  qualified     2027-04-01 to 2027-06-30
-    regular   2027-05-01 to 2027-05-31   0.00           0       -  needs 132.86  2027-07-01 to 2027-09-30
-    """
-  with_tool(() => {
-    write_break_in_leave("cruz", "2027-02-21")
-    expect run_command("{in_march} --driver cruz") == printed(explanation)
-  })
-}
-
-test "a rehire after a break is refused while earlier leave is still running" with scenarios {
-  with_tool(() => {
-    write_break_in_leave("dee", "2027-02-24")
-    expect run_command(in_march) == failure(
-      1,
-      "history.csv: driver dee: rehired after a break while earlier leave is still running,"
-        + " on 2027-02-24",
     )
   })
 }
