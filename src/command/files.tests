@@ -43,11 +43,41 @@ test "a wrong history is refused" with scenarios {
     expect run_command(demo)
       == failure(1, "history.csv: driver fay: a shift while not employed, on 2027-01-04")
 
-    write_file("history.csv", "ana,hire,2027-01-04,,\n")
+    write_file(
+      "history.csv",
+      each("ana,hire,2027-01-04,,\n", "driver,event,date,hours\nana,hire,2027-02-01,\n"),
+    )
     expect run_command(demo) == failure(
       1,
       "history.csv: the first line must name the columns: driver,event,date,hours,through",
     )
+  })
+}
+
+test "a history may have a byte order mark, CR LF, blank lines and its columns in any order"
+    with scenarios {
+  explanation = """
+    Driver  Standing                         Offer coverage  Hours needed
+    dee     not eligible through 2027-02-28  -               60.00 in 2027-02-01 to 2027-02-28; 60.00 in 2027-02-01 to 2027-02-28
+
+    Period    Measured                  Hours  Leave days  Weekly  Result       Locks in
+    newcomer  2027-02-01 to 2027-02-28  60.00           0       -  needs 60.00  2027-03-01 to 2027-05-31
+    regular   2027-02-01 to 2027-02-28  60.00           0       -  needs 60.00  2027-04-01 to 2027-06-30
+    """
+  lines: List<Text> = [
+    "\u{feff}date,through,hours,event,driver",
+    "2027-02-15,2027-02-28,,protected_leave, dee ",
+    "2027-02-05,,12,shift, dee ",
+    "",
+    "2027-02-04,,12,shift, dee ",
+    "2027-02-03,,12,shift, dee ",
+    "2027-02-02,,12,shift, dee ",
+    "2027-02-01,,12,shift, dee ",
+    "2027-02-01,,,hire, dee ",
+  ]
+  with_tool(() => {
+    write_file("history.csv", "{lines.join("\r\n")}\r\n")
+    expect run_command("{demo} --driver ' dee '") == printed(explanation)
   })
 }
 
