@@ -42,13 +42,13 @@ fn random_policy(edit rng: random.Rng) -> Policy {
       wait_months: rng.below(3),
       lock_months: 1 + rng.below(12),
     },
-    threshold_changes: random_changes(edit rng, measure_from),
+    threshold_changes: random_threshold_changes(edit rng, measure_from),
   }
 }
 
-// A third of policies have none. Most changes fall within a day of where a period might end, and
-// their thresholds range across a seventh of each shift's hours.
-fn random_changes(edit rng: random.Rng, measure_from: Day) -> List<ThresholdChange> {
+// A third of policies have none. Most changes fall within a day of where a period might end. Their
+// thresholds run from 20 to 36, across seven times each day's 3 to 5 hours.
+fn random_threshold_changes(edit rng: random.Rng, measure_from: Day) -> List<ThresholdChange> {
   var changes = List<ThresholdChange>()
   if rng.below(3) == 0 { return changes }
   for _ in 0..=rng.below(12) {
@@ -246,17 +246,23 @@ test "a standing matches the model's" (seed: u64) {
   }
 }
 
+// The day of each, and those on either side. One may be before the diary, but none is after it.
+fn around_hires_and_departures(events: [Event]) -> List<Day> {
+  var days = List<Day>()
+  for event in events {
+    if event is :hire(day) | :departure(day) { days.extend([day - 1, day, day + 1]) }
+  }
+
+  days.filter(day => day < diary_start + Day(diary_days))
+}
+
 test "a standing matches the model's around each hire and departure" (seed: u64) {
   var rng = random.new(seed)
   policy = random_policy(edit rng)
   (diary, events) = random_career(edit rng)
   history = History.of(events)
-  for event in events {
-    if event is :hire(day) | :departure(day) {
-      for today in day - 1..=min(day + 1, diary_start + Day(diary_days - 1)) {
-        expect Standing.of(policy, history, today) == model_standing(policy, diary, today)
-      }
-    }
+  for today in around_hires_and_departures(events) {
+    expect Standing.of(policy, history, today) == model_standing(policy, diary, today)
   }
 }
 
@@ -333,7 +339,7 @@ fn model_stretches(states: [State?], range: Span) -> List<Stretch> {
   stretches
 }
 
-fn model_changes(states: [State?], range: Span) -> List<Change> {
+fn model_starts_and_stops(states: [State?], range: Span) -> List<Change> {
   var changes = List<Change>()
   for day in range.first..=range.last {
     (before, after) = (model_state(states, day - 1), model_state(states, day))
@@ -370,14 +376,10 @@ fn model_months(states: [State?], range: Span) -> List<Month> {
   months
 }
 
-// A random day, and the days around each hire and departure.
+// A random day, and the diary's days around each hire and departure.
 fn telling_days(edit rng: random.Rng, events: [Event]) -> List<Day> {
-  var days: List<Day> = [diary_start + Day(rng.below(diary_days))]
-  for event in events {
-    if event is :hire(day) | :departure(day) { days.extend([day - 1, day, day + 1]) }
-  }
-
-  days.filter(day => diary_start <= day < diary_start + Day(diary_days))
+  [diary_start + Day(rng.below(diary_days))]
+    + around_hires_and_departures(events).filter(day => diary_start <= day)
 }
 
 // It may begin before the diary does, and is as likely to be short as long.
@@ -405,7 +407,7 @@ test "a timeline matches the model's" (seed: u64) {
 
     for range in [all_stated_days(), random_range(edit rng), random_range(edit rng)] {
       expect timeline.stretches(range) == model_stretches(states, range)
-      expect timeline.changes(range) == model_changes(states, range)
+      expect timeline.changes(range) == model_starts_and_stops(states, range)
       expect timeline.months(range) == model_months(states, range)
     }
   }
