@@ -71,9 +71,9 @@ internal spec fn Policy.is_in_force(self, threshold: WeeklyHours, day: Day) -> B
 // Any one of the company's regular periods. The others come before and after it, one for every
 // `lock_months`, so that each lock begins as the last one ends.
 pub data Regular { measure_from: Day, measure_months: Months, lock_from: Day, lock_months: Months }
-  where ends_before(measure_from, measure_months, lock_from),
+  where is_lock_after_measuring(measure_from, measure_months, lock_from),
     "the lock must begin after the measuring ends",
-    is_months_before(measure_from, measure_months, lock_from),
+    meets_day_of_month_rule(measure_from, measure_months, lock_from),
     "when lock_from's month is just measure_months after measure_from's, its day of the month can't be earlier than measure_from's"
 
 // A newcomer's lock begins on the first of the month after the measuring ends, plus `wait_months`.
@@ -92,23 +92,28 @@ pub type Kind = newcomer | regular
 // The hours worked in `measured` decide the driver's standing throughout `locked`.
 pub data Period { kind: Kind, measured: Span, locked: Span } where measured.last < locked.first
 
-// Whether the months that begin on `first` are over before `later`.
-fn ends_before(first: Day, months: Months, later: Day) -> Bool {
-  next = first.plus_months(months) catch OutsideCalendar(_) { return false }
-  next <= later
+// The rule on when a regular lock may begin: over `measure_months` calendar months after
+// `measure_from`, or just that many and on no earlier day of the month. It compares days of the
+// month, since a short month could hide an overlap that other periods of the schedule would have.
+fn meets_day_of_month_rule(measure_from: Day, measure_months: Months, lock_from: Day) -> Bool {
+  spec start = measure_from.month_day()
+
+  claim result == not lock_from.month_day()
+    .is_before(MonthDay { month: start.month + measure_months, day: start.day })
+  claim if result {
+    is_lock_after_measuring(measure_from, measure_months, lock_from)
+  }
+
+  apart = measure_from.months_until(lock_from)
+  apart > measure_months
+    or apart == measure_months and measure_from.date().day <= lock_from.date().day
 }
 
-// This compares days of the month, since a short month could hide an overlap that other periods of
-// the same schedule would have.
-fn is_months_before(earlier: Day, months: Months, later: Day) -> Bool {
-  claim result == not later.month_day()
-    .is_before(MonthDay { month: earlier.month_day().month + months, day: earlier.month_day().day })
-
-  // So this alone decides which policies are accepted, and `ends_before` just chooses the reason.
-  claim if result { ends_before(earlier, months, later) }
-
-  apart = earlier.months_until(later)
-  apart > months or apart == months and earlier.date().day <= later.date().day
+// This only picks a refusal's message. Every policy that meets the rule above passes it, so it's
+// asked first just to give a plain overlap the plainer reason.
+fn is_lock_after_measuring(measure_from: Day, measure_months: Months, lock_from: Day) -> Bool {
+  next = measure_from.plus_months(measure_months) catch OutsideCalendar(_) { return false }
+  next <= lock_from
 }
 
 // The `count` months that begin `offset` months after `anchor`. Both ends are counted from the

@@ -59,11 +59,11 @@ test "regular periods overlap if they measure for longer than they lock" {
 }
 
 test "a lock can't begin before its measuring ends" {
-  expect is_months_before(on("2026-01-01"), 12, on("2027-01-01"))
-  expect not is_months_before(on("2026-01-02"), 12, on("2027-01-01"))
+  expect meets_day_of_month_rule(on("2026-01-01"), 12, on("2027-01-01"))
+  expect not meets_day_of_month_rule(on("2026-01-02"), 12, on("2027-01-01"))
 
   // The next period of this one would measure through March 30, and lock from March 28.
-  expect not is_months_before(on("2027-01-31"), 1, on("2027-02-28"))
+  expect not meets_day_of_month_rule(on("2027-01-31"), 1, on("2027-02-28"))
 }
 
 test "a period is held to the threshold of its last measured day" {
