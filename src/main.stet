@@ -102,27 +102,26 @@ fn read_drivers(file: cli.File) -> List<Driver> {
   }
 }
 
-fn named_driver(policy: Policy, drivers: [Driver], given: Str, today: Day) -> Driver {
+fn named_driver(drivers: [Driver], given: Str) -> Driver {
   name = given.trim()
-  named = drivers.first_where(driver => driver.name == name)
+  drivers.first_where(driver => driver.name == name)
     else fail Failure.refused("no driver is named {name}")
-  if named.history.service_start(today, policy.break_weeks) is none {
-    fail Failure.refused("{name} hadn't been hired by {today}")
-  }
-
-  named
 }
 
 fn render(policy: Policy, drivers: [Driver], options: Options, asked: Request?) -> Text {
   today = options.on
-  named = options.driver.map(given => named_driver(policy, drivers, given, today))
-  match (asked, named) {
-    (none, none) => report.roster(policy, drivers, today)
-    (none, some(driver)) =>
-      report.explanation(policy, driver, today) else panic("the driver has been hired")
-    (some(request), none) => statement.to_csv(policy, drivers, today, request)
-    (some(request), some(driver)) => statement.to_csv(policy, [driver], today, request)
+  given = options.driver else return match asked {
+    none => report.roster(policy, drivers, today)
+    some(request) => statement.for_fleet(policy, drivers, today, request)
   }
+
+  driver = named_driver(drivers, given)
+  output = match asked {
+    none => report.explanation(policy, driver, today)
+    some(request) => statement.for_driver(policy, driver, today, request)
+  }
+
+  output else fail Failure.refused("{driver.name} hadn't been hired by {today}")
 }
 
 fn run(options: Options) {

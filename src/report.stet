@@ -7,31 +7,38 @@ import ./standing { Outcome, Standing, Status, Verdict }
 
 // One row for each driver who has been hired by `today`.
 pub fn roster(policy: Policy, drivers: [Driver], today: Day) -> Text {
-  var rows: List<List<Text>> = [["Driver", "Standing", "Offer coverage", "Hours needed"]]
+  var rows = List<List<Text>>()
   for driver in drivers {
     standing = Standing.of(policy, driver.history, today) else continue
-    rows.push([
-      driver.name,
-      status_text(standing.status),
-      offers_text(standing),
-      needed_text(standing),
-    ])
+    rows.push(roster_row(driver.name, standing))
   }
 
-  unicode.format_table(rows, [])
+  roster_table(rows)
 }
 
 // One driver's row of the roster, and then the periods behind it. It's none if they haven't been
 // hired by `today`.
 pub fn explanation(policy: Policy, driver: Driver, today: Day) -> Text? {
   standing = try Standing.of(policy, driver.history, today)
+  "{roster_table([roster_row(driver.name, standing)])}\n{periods_table(standing.outcomes)}"
+}
+
+fn roster_table(take rows: List<List<Text>>) -> Text {
+  rows.insert(0, ["Driver", "Standing", "Offer coverage", "Hours needed"])
+  unicode.format_table(rows, [])
+}
+
+fn roster_row(name: Text, standing: Standing) -> List<Text> {
+  [name, status_text(standing.status), offers_text(standing), needed_text(standing)]
+}
+
+fn periods_table(outcomes: [Outcome]) -> Text {
   var rows: List<List<Text>> = [
     ["Period", "Measured", "Hours", "Leave days", "Weekly", "Result", "Locks in"],
   ]
-  for outcome in standing.outcomes { rows.push(outcome_row(outcome)) }
+  for outcome in outcomes { rows.push(outcome_row(outcome)) }
 
-  periods = unicode.format_table(rows, [:left, :left, :right, :right, :right])
-  "{roster(policy, [driver], today)}\n{periods}"
+  unicode.format_table(rows, [:left, :left, :right, :right, :right])
 }
 
 fn outcome_row(outcome: Outcome) -> List<Text> {

@@ -10,19 +10,28 @@ pub type Form = stretches | changes | months
 pub data Request { range: Span, form: Form }
 
 // A header, and then the rows of each driver who has been hired by `today`.
-pub fn to_csv(policy: Policy, drivers: [Driver], today: Day, request: Request) -> Text {
-  var out = csv.Writer.for_programs(',', line_ending: :lf)
-  out.write_row(header(request))
+pub fn for_fleet(policy: Policy, drivers: [Driver], today: Day, request: Request) -> Text {
+  var out = start_statement(request)
   for driver in drivers {
     timeline = Timeline.of(policy, driver.history, today) else continue
-    match request.form {
-      :stretches => write_stretches(edit out, driver.name, timeline, request.range)
-      :changes => write_changes(edit out, driver.name, timeline, request.range)
-      :months => write_months(edit out, driver.name, timeline, request.range)
-    }
+    write_rows(edit out, driver.name, timeline, request)
   }
 
   out.take_text()
+}
+
+// A header, and then one driver's rows. It's none if they haven't been hired by `today`.
+pub fn for_driver(policy: Policy, driver: Driver, today: Day, request: Request) -> Text? {
+  timeline = try Timeline.of(policy, driver.history, today)
+  var out = start_statement(request)
+  write_rows(edit out, driver.name, timeline, request)
+  out.take_text()
+}
+
+fn start_statement(request: Request) -> csv.Writer {
+  var out = csv.Writer.for_programs(',', line_ending: :lf)
+  out.write_row(header(request))
+  out
 }
 
 fn header(request: Request) -> List<Text> {
@@ -30,6 +39,14 @@ fn header(request: Request) -> List<Text> {
     :stretches => ["driver", "from", "through", "state"]
     :changes => ["driver", "date", "was", "now"]
     :months => ["driver"] + request.range.months().map(month => "{month}")
+  }
+}
+
+fn write_rows(edit out: csv.Writer, name: Text, timeline: Timeline, request: Request) {
+  match request.form {
+    :stretches => write_stretches(edit out, name, timeline, request.range)
+    :changes => write_changes(edit out, name, timeline, request.range)
+    :months => write_months(edit out, name, timeline, request.range)
   }
 }
 
