@@ -68,18 +68,17 @@ fn Options.request(self) -> Request? {
   Request { range, form }
 }
 
-// The first option that's given twice. The parser's own `reject_repeats` would let a flag by.
-fn repeated_option() -> Text? {
+// The parser's own `reject_repeats` would let a flag by. This has to run before the parser, which
+// ends the program at the first --help.
+fn refuse_repeated_options() {
   var given = Set<Text>()
   for word in Env.args() {
     if word == "--" { break }  // The rest are files.
     if not word.starts_with("--") { continue }
     name = word.cut('=').0
-    if given.has(name) { return name }
+    if given.has(name) { fail Failure.wrong_options("{name} was given twice") }
     given.add(name)
   }
-
-  none
 }
 
 fn read_policy(file: cli.File) -> Policy {
@@ -124,7 +123,9 @@ fn render(policy: Policy, drivers: [Driver], options: Options, asked: Request?) 
   output else fail Failure.refused("{driver.name} hadn't been hired by {today}")
 }
 
-fn run(options: Options) {
+fn run() {
+  refuse_repeated_options()
+  options = cli.read<Options>("benefits")
   request = options.request()
   policy = read_policy(options.policy)
   drivers = read_drivers(options.history)
@@ -137,19 +138,23 @@ fn run(options: Options) {
   }
 }
 
-// Prints the message on standard error, with any control characters escaped, and returns the code.
-fn report_error(exit_code: u8, message: Str) -> u8 {
+// Prints the message on standard error, with any control characters escaped, and returns the exit
+// code.
+fn report_failure(failure: Failure) -> u8 {
+  (exit_code, message) = match failure {
+    :refused(message) => (u8(1), message)
+    :wrong_options(message) | :read_failed(message) => (u8(2), message)
+    :write_failed(message) => (u8(3), message)
+  }
+
   io.report(exit_code, "benefits: {system.unquoted_line(message)}")
 }
 
 fn main() -> u8 {
-  if repeated_option() is some(name) { return report_error(2, "{name} was given twice") }
-  options = cli.read<Options>("benefits") catch e { return cli.report(e) }
-  run(options) catch failure {
-    return match failure {
-      :refused(message) => report_error(1, message)
-      :wrong_options(message) | :read_failed(message) => report_error(2, message)
-      :write_failed(message) => report_error(3, message)
+  run() catch e {
+    return match e {
+      cli.Error(error) => cli.report(error)
+      Failure(failure) => report_failure(failure)
     }
   }
 
