@@ -72,7 +72,11 @@ pub fn FleetReader.add_line(edit self, line: [u8]) {
     )
     :need_input => {}
     :row => {
-      if @events.is_empty() { @check_header() }
+      // Every row adds an event or fails, so only the first finds none. The header is checked
+      // before that row is read, or a missing column would be blamed on the row.
+      is_first_row = @events.is_empty()
+      if is_first_row { @check_header() }
+
       row = @rows.decode<Row>(csv.RecordOptions { trim_cells: true }) catch e {
         hint = if e.hint.is_empty() { "" } else { " ({e.hint})" }
         fail FleetError.bad_row(e.line, "{e.column} {e.message}{hint}")
@@ -86,7 +90,7 @@ pub fn FleetReader.add_line(edit self, line: [u8]) {
 
 // Returns the drivers, sorted by name.
 pub fn FleetReader.finish(take self) -> List<Driver> {
-  @check_header()
+  @check_header()  // A file with no rows hasn't had this check yet.
 
   // This comes first, since a misspelled name can also make a history contradict itself.
   check_names(@events.keys())
