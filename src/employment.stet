@@ -18,7 +18,8 @@ pub spec fn stays_on_after(events: [Event], day: Day) -> Bool {
   is_employed_on(events, day) and not events.has(:departure(day))
 }
 
-// Whether the driver is hired on this day, for the first time or after a long break.
+// Whether the driver is hired on this day, for the first time or after a long break. It says of the
+// events what `Spell.starts_over` says of a spell.
 pub spec fn is_fresh_start(events: [Event], day: Day, break_weeks: Weeks) -> Bool {
   events.has(:hire(day)) and every last: Day {
     if events.has(:departure(last)) and last < day { Int(day) - Int(last) - 1 >= 7 * break_weeks }
@@ -155,32 +156,6 @@ pub proof fn staying_on_is_no_break(events: [Event], today: Day, later: Day, bre
   claim every day: Day {
     if today < day <= later { not is_fresh_start(events, day, break_weeks) }
   }
-}
-
-// From a known hire until the next, every day is in the same service. The driver is away on just
-// those that come after a known departure.
-pub proof fn a_spell_decides_its_days(history: History, at: Size, today: Day, break_weeks: Weeks) {
-  require at < history.spells.size, history.spells[at].hired <= today
-
-  spec spell = history.spells[at]
-  claim history.service_start(spell.hired, break_weeks) is not none
-  claim if spell.starts_over(break_weeks) {
-    history.service_start(spell.hired, break_weeks) == spell.hired
-  } else {
-    at > 0
-      and history.service_start(spell.hired, break_weeks)
-        == history.service_start(history.spells[at - 1].hired, break_weeks)
-  }
-
-  claim every day: Day {
-    if spell.hired <= day <= history.day_before_rehire(at, today) {
-      history.service_start(min(day, today), break_weeks)
-          == history.service_start(spell.hired, break_weeks)
-        and history.is_away_on(day, today) == (spell.employed_through(today) < day)
-    }
-  }
-
-  claim spell.hired <= spell.employed_through(today) <= history.day_before_rehire(at, today)
 }
 
 // Events that begin after a day have no say in who had left or started over by then.

@@ -1,4 +1,5 @@
-// What happened to one driver: hires, shifts, protected leave and departures.
+// What happened to one driver: hires, shifts, protected leave and departures. This file checks
+// those events against each other, and its parts answer questions about them.
 import ./average {
   Average, Hours, Shift, WeeklyHours, counted_days, counted_hours, fit_their_days, is_on_leave,
   worked_on,
@@ -6,7 +7,11 @@ import ./average {
 import ./calendar { Day, Span, calendar_end }
 import ./policy { Weeks }
 
-part consistency, employment, hours
+part consistency  // Proves which events are refused.
+part service      // Says who's employed when, and what a service and a fresh start are.
+part employment   // Proves that, in terms of the events.
+part spells       // Says where each spell and break ends, for a timeline.
+part hours        // Averages the hours.
 
 // A rehire is another `hire`. A departure's day is the last one of the employment. Leave begins
 // on a day employed, and may run past a departure.
@@ -181,58 +186,5 @@ fn History.record(edit self, event: Event, edit day_hours: Hours) {
       if not is_employed { fail Inconsistent { day, conflict: :stray_departure } }
       @spells[@spells.size - 1].departed = day
     }
-  }
-}
-
-// The hire that the driver's periods count from, which is their first, or their latest after a long
-// break. It's none if they haven't been hired by `today`.
-internal fn History.service_start(self, today: Day, break_weeks: Weeks) -> Day? {
-  @spells.last_where(spell => spell.hired <= today and spell.starts_over(break_weeks))?.hired
-}
-
-// The last day, up to `today`, that the driver was employed in the service that began on `start`.
-internal fn History.service_end(self, start: Day, today: Day, break_weeks: Weeks) -> Day {
-  proved require start <= today, any spell in @spells { spell.hired == start }
-
-  claim start <= result <= today
-  claim every day: Day {
-    if @service_start(min(day, today), break_weeks) == start and not @is_away_on(day, today) {
-      min(day, today) <= result
-    }
-  }
-
-  next =
-    @spells.first_where(spell => start < spell.hired <= today and spell.starts_over(break_weeks))
-  until = if next is some(spell) { spell.hired - 1 } else { today }
-  @departed_by(until) else until
-}
-
-internal fn Spell.starts_over(self, break_weeks: Weeks) -> Bool {
-  days = @days_away else return true
-  days / 7 >= break_weeks
-}
-
-// The driver's last day, if they've left by the end of `today` and haven't come back by then.
-internal fn History.departed_by(self, today: Day) -> Day? {
-  departed = try @spells.last_where(spell => spell.hired <= today)?.departed
-  if departed <= today { departed } else { none }
-}
-
-// Whether this day is after a last day and before any rehire, as far as is known by `today`.
-internal spec fn History.is_away_on(self, day: Day, today: Day) -> Bool {
-  @departed_by(min(day, today)) is some(last) and last < day
-}
-
-// A spell's last day, or the calendar's if no departure is known by `today`.
-internal fn Spell.employed_through(self, today: Day) -> Day {
-  if @departed is some(last) and last <= today { last } else { calendar_end }
-}
-
-// The day before the spell after this one, or the calendar's last if none is known by `today`.
-internal fn History.day_before_rehire(self, at: Size, today: Day) -> Day {
-  if @spells.get(at + 1) is some(next) and next.hired <= today {
-    next.hired - 1
-  } else {
-    calendar_end
   }
 }
