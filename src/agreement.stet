@@ -1,4 +1,6 @@
-// The proofs that a timeline agrees with the roster, and with every later timeline.
+// The proofs that a timeline agrees with the roster, with who was employed, and with every later
+// timeline. They also show that a day's state doesn't depend on the range, on how far leave runs
+// past a departure, or on the order of the threshold changes.
 part of timeline
 
 // A past day is covered exactly when its own roster offers it, and a later day exactly when today's

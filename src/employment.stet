@@ -75,78 +75,6 @@ pub proof fn only_a_departure_ends_employment(history: History, events: [Event],
   }
 }
 
-// Whether two lists have the same events through `today`, in any order. Their later ones may
-// differ.
-pub spec fn have_same_past_events(a: [Event], b: [Event], today: Day) -> Bool {
-  every event: Event {
-    if event.day() <= today { a.count_of(event) == b.count_of(event) }
-  }
-}
-
-pub spec fn have_same_past(a: History, b: History, today: Day) -> Bool {
-  is_permutation(
-    a.shifts.filter(shift => shift.day <= today),
-    b.shifts.filter(shift => shift.day <= today),
-  )
-    and is_permutation(
-      a.leaves.filter(leave => leave.first <= today),
-      b.leaves.filter(leave => leave.first <= today),
-    )
-}
-
-// A driver who's employed on a later day, with no long break since today, is in the same service.
-pub proof fn service_goes_on(
-  events: [Event],
-  history: History,
-  today: Day,
-  later_events: [Event],
-  later_history: History,
-  later: Day,
-  break_weeks: Weeks,
-) {
-  require history.is_record_of(events), later_history.is_record_of(later_events)
-  require today <= later, have_same_past_events(events, later_events, today)
-  require is_employed_on(later_events, later)
-  require every day: Day {
-    if today < day <= later { not is_fresh_start(later_events, day, break_weeks) }
-  }
-
-  claim have_same_past(history, later_history, today)
-  claim later_history.departed_by(later)
-    == if later_events.has(:departure(later)) { some(later) } else { none }
-  claim later_history.service_start(later, break_weeks) == history.service_start(today, break_weeks)
-
-  the_same_past_is_recorded(events, history, later_events, later_history, today)
-  only_a_departure_ends_employment(later_history, later_events, later)
-  service_runs_from_the_latest_fresh_start(history, events, today, break_weeks)
-  service_runs_from_the_latest_fresh_start(later_history, later_events, later, break_weeks)
-  prove every day: Day {
-    if day <= today {
-      events.has(:hire(day)) == later_events.has(:hire(day))
-        and events.has(:departure(day)) == later_events.has(:departure(day))
-    }
-  }
-
-  prove every day: Day {
-    if day <= today {
-      is_fresh_start(events, day, break_weeks) == is_fresh_start(later_events, day, break_weeks)
-    }
-  }
-}
-
-proof fn the_same_past_is_recorded(
-  events: [Event],
-  history: History,
-  later_events: [Event],
-  later_history: History,
-  today: Day,
-) {
-  require history.is_record_of(events), later_history.is_record_of(later_events)
-  require have_same_past_events(events, later_events, today)
-
-  claim have_same_past(history, later_history, today)
-}
-
 // A driver who doesn't depart stays employed and never starts over, however little they work.
 pub proof fn staying_on_is_no_break(events: [Event], today: Day, later: Day, break_weeks: Weeks) {
   require is_consistent(events), today <= later
@@ -155,40 +83,5 @@ pub proof fn staying_on_is_no_break(events: [Event], today: Day, later: Day, bre
   claim is_employed_on(events, later)
   claim every day: Day {
     if today < day <= later { not is_fresh_start(events, day, break_weeks) }
-  }
-}
-
-// Events that begin after a day have no say in who had left or started over by then.
-pub proof fn past_employment_is_settled(
-  events: [Event],
-  history: History,
-  later_events: [Event],
-  later_history: History,
-  day: Day,
-  break_weeks: Weeks,
-) {
-  require history.is_record_of(events), later_history.is_record_of(later_events)
-  require have_same_past_events(events, later_events, day)
-
-  claim have_same_past(history, later_history, day)
-  claim later_history.service_start(day, break_weeks) == history.service_start(day, break_weeks)
-  claim later_history.departed_by(day) == history.departed_by(day)
-
-  the_same_past_is_recorded(events, history, later_events, later_history, day)
-  only_a_departure_ends_employment(history, events, day)
-  only_a_departure_ends_employment(later_history, later_events, day)
-  service_runs_from_the_latest_fresh_start(history, events, day, break_weeks)
-  prove every past: Day {
-    if past <= day {
-      events.has(:hire(past)) == later_events.has(:hire(past))
-        and events.has(:departure(past)) == later_events.has(:departure(past))
-    }
-  }
-
-  prove every past: Day {
-    if past <= day {
-      is_fresh_start(events, past, break_weeks) == is_fresh_start(later_events, past, break_weeks)
-        and is_employed_on(events, past) == is_employed_on(later_events, past)
-    }
   }
 }

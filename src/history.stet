@@ -12,6 +12,7 @@ part service      // Says who's employed when, and what a service and a fresh st
 part employment   // Proves that, in terms of the events.
 part spells       // Says where each spell and break ends, for a timeline.
 part hours        // Averages the hours.
+part past         // Compares two histories that have the same past.
 
 // A rehire is another `hire`. A departure's day is the last one of the employment. Leave begins
 // on a day employed, and may run past a departure.

@@ -85,7 +85,7 @@ pub proof fn a_lock_holds(
   after: Standing,
 ) {
   require before.is_right(policy, history, today), after.is_right(policy, later_history, later)
-  require today <= later, have_same_past(history, later_history, today)
+  require today <= later, have_same_shifts_and_leave(history, later_history, today)
   require later_history.departed_by(later) is none
   require later_history.service_start(later, policy.break_weeks)
     == history.service_start(today, policy.break_weeks)
@@ -114,7 +114,7 @@ proof fn offered_days_stay_earned(
   require before.is_right(policy, history, today)
   require history.service_start(today, policy.break_weeks) == hired
   require is_replay(after, policy, later_history, hired, later)
-  require today <= later, have_same_past(history, later_history, today)
+  require today <= later, have_same_shifts_and_leave(history, later_history, today)
 
   claim every day: Day {
     if covers(before.offers, day) { is_earned(after, day) }
@@ -150,7 +150,7 @@ proof fn earned_days_stay_earned(
 ) {
   require is_replay(before, policy, history, hired, today)
   require is_replay(after, policy, later_history, hired, later)
-  require today <= later, have_same_past(history, later_history, today)
+  require today <= later, have_same_shifts_and_leave(history, later_history, today)
 
   claim every day: Day {
     if is_earned(before, day) { is_earned(after, day) }
@@ -169,55 +169,5 @@ proof fn earned_days_stay_earned(
       before[i].period.measured,
       policy.threshold_for(before[i].period),
     )
-  }
-}
-
-// Whether each day up to `today` has the same hours in both, and is on leave in both or neither.
-pub spec fn have_same_days(a: History, b: History, today: Day) -> Bool {
-  every day: Int {
-    if day <= Int(today) {
-      worked_on(day, a.shifts) == worked_on(day, b.shifts)
-        and is_on_leave(day, a.leaves) == is_on_leave(day, b.leaves)
-    }
-  }
-}
-
-pub proof fn the_same_past_has_the_same_days(a: History, b: History, today: Day) {
-  require have_same_past(a, b, today)
-
-  claim have_same_days(a, b, today)
-
-  // The two know the same by today, and what each knows of a past day is all that it has.
-  the_same_is_known(a, b, today)
-  past_days_are_known(a, today)
-  past_days_are_known(b, today)
-}
-
-pub proof fn the_past_is_settled(
-  a: History,
-  b: History,
-  today: Day,
-  span: Span,
-  threshold: WeeklyHours,
-) {
-  require have_same_days(a, b, today)
-
-  claim if span.last <= today {
-    counted_hours(span, a.shifts, a.leaves, threshold)
-        == counted_hours(span, b.shifts, b.leaves, threshold)
-      and counted_days(span, a.shifts, a.leaves, threshold)
-        == counted_days(span, b.shifts, b.leaves, threshold)
-  }
-}
-
-proof fn the_same_is_known(a: History, b: History, today: Day) {
-  require have_same_past(a, b, today)
-
-  claim every day: Int {
-    worked_on(day, a.shifts_by(today)) == worked_on(day, b.shifts_by(today))
-  }
-
-  claim every day: Int {
-    is_on_leave(day, a.leaves_by(today)) == is_on_leave(day, b.leaves_by(today))
   }
 }

@@ -88,7 +88,7 @@ proof fn enough_then_is_enough_now(
   period: Period,
   hours: Int,
 ) {
-  require have_same_past(before.history, after.history, before.today),
+  require have_same_shifts_and_leave(before.history, after.history, before.today),
     period.measured.last <= after.today
 
   spec more = after.worked_outside_leave_since(before, period)
@@ -119,7 +119,7 @@ proof fn too_little_then_is_too_little_now(
   period: Period,
   hours: Int,
 ) {
-  require have_same_past(before.history, after.history, before.today)
+  require have_same_shifts_and_leave(before.history, after.history, before.today)
 
   spec more = after.counted_since(before, period, policy)
 

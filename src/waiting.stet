@@ -38,7 +38,7 @@ proof fn lost_days_stay_lost(
 ) {
   require is_replay(before, policy, history, hired, today)
   require is_replay(after, policy, later_history, hired, later)
-  require today <= later, have_same_past(history, later_history, today)
+  require today <= later, have_same_shifts_and_leave(history, later_history, today)
   require every day: Day {
     if today <= day <= told { not can_be_earned(before, day) }
   }
