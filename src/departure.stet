@@ -2,27 +2,27 @@
 // leave runs past it.
 part of standing
 
-// Whether the driver is employed on this day, going by the events up to the report's date.
-pub spec fn Report.expects_employment_on(self, day: Day) -> Bool {
+// Whether the driver is employed on this day, going by the events up to the snapshot's date.
+pub spec fn Snapshot.expects_employment_on(self, day: Day) -> Bool {
   is_employed_on(@events.filter(event => event.day() <= @today), day)
 }
 
 // Nobody is offered a day, or told that they're eligible through one, by which they're known to
 // have left.
-pub proof fn nothing_is_offered_past_a_departure(policy: Policy, report: Report, day: Day) {
-  require report.is_right(policy)
+pub proof fn nothing_is_offered_past_a_departure(policy: Policy, snapshot: Snapshot, day: Day) {
+  require snapshot.is_right(policy)
 
-  claim if covers(report.standing.offers, day) { report.expects_employment_on(day) }
-  claim if report.standing.status == :eligible(day) { report.expects_employment_on(day) }
+  claim if covers(snapshot.standing.offers, day) { snapshot.expects_employment_on(day) }
+  claim if snapshot.standing.status == :eligible(day) { snapshot.expects_employment_on(day) }
 
-  only_a_departure_ends_employment(report.history, report.events, report.today)
+  only_a_departure_ends_employment(snapshot.history, snapshot.events, snapshot.today)
   service_runs_from_the_latest_fresh_start(
-    report.history, report.events, report.today, policy.break_weeks,
+    snapshot.history, snapshot.events, snapshot.today, policy.break_weeks,
   )
 }
 
 // A day that was offered stays offered if the driver is employed on it, even if it's their last.
-pub proof fn a_lock_holds_through_the_last_day(policy: Policy, before: Report, after: Report) {
+pub proof fn a_lock_holds_through_the_last_day(policy: Policy, before: Snapshot, after: Snapshot) {
   require before.is_right(policy), after.is_right(policy), after.follows(before)
   require is_employed_on(after.events, after.today),
     not after.has_started_over_since(before.today, policy)

@@ -2,9 +2,9 @@
 // period once it has finished.
 part of standing
 
-// The hundredths of an hour that were worked in a period after the earlier report, on days outside
-// the leave that had begun by then.
-pub spec fn Report.worked_outside_leave_since(self, earlier: Report, period: Period) -> Int {
+// The hundredths of an hour that were worked in a period after the earlier snapshot, on days
+// outside the leave that had begun by then.
+pub spec fn Snapshot.worked_outside_leave_since(self, earlier: Snapshot, period: Period) -> Int {
   begun = earlier.history.leaves_by(earlier.today)
   period.measured.each_day()
     .sum(day => if day > Int(earlier.today) and not is_on_leave(day, begun) {
@@ -14,9 +14,9 @@ pub spec fn Report.worked_outside_leave_since(self, earlier: Report, period: Per
     })
 }
 
-// All of the hundredths that count in a period after the earlier report, even on a long day of
+// All of the hundredths that count in a period after the earlier snapshot, even on a long day of
 // leave.
-pub spec fn Report.counted_since(self, earlier: Report, period: Period, policy: Policy) -> Int {
+pub spec fn Snapshot.counted_since(self, earlier: Snapshot, period: Period, policy: Policy) -> Int {
   period.measured.each_day()
     .sum(
       day => if day > Int(earlier.today)
@@ -28,7 +28,7 @@ pub spec fn Report.counted_since(self, earlier: Report, period: Period, policy: 
     )
 }
 
-pub spec fn Report.has_leave_after(self, day: Day, period: Period) -> Bool {
+pub spec fn Snapshot.has_leave_after(self, day: Day, period: Period) -> Bool {
   any leave in @history.leaves { day < leave.first <= period.measured.last }
 }
 
@@ -37,8 +37,8 @@ pub spec fn Report.has_leave_after(self, day: Day, period: Period) -> Bool {
 // leave added, falls short, unless new leave has lowered the hours since.
 pub proof fn the_hours_needed_are_right(
   policy: Policy,
-  before: Report,
-  after: Report,
+  before: Snapshot,
+  after: Snapshot,
   at: Size,
   needed: Hours,
 ) {
@@ -83,8 +83,8 @@ pub proof fn the_hours_needed_are_right(
 
 proof fn enough_then_is_enough_now(
   policy: Policy,
-  before: Report,
-  after: Report,
+  before: Snapshot,
+  after: Snapshot,
   period: Period,
   hours: Int,
 ) {
@@ -114,8 +114,8 @@ proof fn enough_then_is_enough_now(
 
 proof fn too_little_then_is_too_little_now(
   policy: Policy,
-  before: Report,
-  after: Report,
+  before: Snapshot,
+  after: Snapshot,
   period: Period,
   hours: Int,
 ) {

@@ -15,7 +15,8 @@ import ./policy {
   Period, Policy, ThresholdChange, added_periods_lock_later, periods_are_only_added,
 }
 
-part lock, needed, waiting, leave, departure, thresholds
+part snapshot, replays                                    // What the proofs share.
+part lock, needed, waiting, leave, departure, thresholds  // The proofs, by subject.
 
 // An open period is still being measured, and takes `needed` more hours to qualify, on days outside
 // the leave that has begun.

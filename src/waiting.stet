@@ -3,7 +3,7 @@ part of standing
 
 // No hours or leave after today can make a driver eligible by the date that they were told, and
 // that date never moves earlier, unless they start over.
-pub proof fn not_eligible_holds_too(policy: Policy, before: Report, after: Report, told: Day) {
+pub proof fn not_eligible_holds_too(policy: Policy, before: Snapshot, after: Snapshot, told: Day) {
   require before.is_right(policy), after.is_right(policy), after.follows(before)
   require after.is_in_service_since(before.today, policy)
   require before.standing.status == :not_eligible(told), after.today <= told
