@@ -142,7 +142,6 @@ pub proof fn a_past_day_keeps_its_state(
     past_employment_is_settled(
       events, history, later_events, later_history, day, policy.break_weeks,
     )
-    the_same_past_has_the_same_days(history, later_history, day)
     past_states_agree(policy, history, today, later_history, later, day)
   }
 }
@@ -210,26 +209,12 @@ proof fn replays_agree(
 
   claim state_among(before, day) == state_among(after, day)
 
-  periods_are_only_added(policy, start, end, periods_of(before), later_end, periods_of(after))
+  finished_periods_keep_their_verdicts(
+    policy, start, history, end, before, later_history, later_end, after, known,
+  )
   added_periods_lock_later(policy, start, end, periods_of(before), later_end, periods_of(after))
   if later_end == known {
     periods_are_only_added(policy, start, later_end, periods_of(after), end, periods_of(before))
-  }
-
-  prove every i in 0..before.size {
-    after[i].period == before[i].period
-      and if before[i].period.locked.first <= day {
-        (after[i].verdict is :qualified) == (before[i].verdict is :qualified)
-          and (after[i].verdict is :open(_)) == (before[i].verdict is :open(_))
-      }
-  } by {
-    the_past_is_settled(
-      history,
-      later_history,
-      known,
-      before[i].period.measured,
-      policy.threshold_for(before[i].period),
-    )
   }
 
   prove is_in_open_lock(before, day) == is_in_open_lock(after, day)

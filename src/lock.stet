@@ -42,7 +42,7 @@ pub proof fn a_lock_holds(
   after: Standing,
 ) {
   require before.is_right(policy, history, today), after.is_right(policy, later_history, later)
-  require today <= later, have_same_shifts_and_leave(history, later_history, today)
+  require today <= later, have_same_days(history, later_history, today)
   require later_history.departed_by(later) is none
   require later_history.service_start(later, policy.break_weeks)
     == history.service_start(today, policy.break_weeks)

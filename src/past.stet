@@ -108,10 +108,12 @@ pub proof fn past_employment_is_settled(
   require have_same_past_events(events, later_events, day)
 
   claim have_same_shifts_and_leave(history, later_history, day)
+  claim have_same_days(history, later_history, day)
   claim later_history.service_start(day, break_weeks) == history.service_start(day, break_weeks)
   claim later_history.departed_by(day) == history.departed_by(day)
 
   the_same_past_is_recorded(events, history, later_events, later_history, day)
+  the_same_past_has_the_same_days(history, later_history, day)
   only_a_departure_ends_employment(history, events, day)
   only_a_departure_ends_employment(later_history, later_events, day)
   service_runs_from_the_latest_fresh_start(history, events, day, break_weeks)
@@ -148,11 +150,13 @@ pub proof fn service_goes_on(
   }
 
   claim have_same_shifts_and_leave(history, later_history, today)
+  claim have_same_days(history, later_history, today)
   claim later_history.departed_by(later)
     == if later_events.has(:departure(later)) { some(later) } else { none }
   claim later_history.service_start(later, break_weeks) == history.service_start(today, break_weeks)
 
   the_same_past_is_recorded(events, history, later_events, later_history, today)
+  the_same_past_has_the_same_days(history, later_history, today)
   only_a_departure_ends_employment(later_history, later_events, later)
   service_runs_from_the_latest_fresh_start(history, events, today, break_weeks)
   service_runs_from_the_latest_fresh_start(later_history, later_events, later, break_weeks)

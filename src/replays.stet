@@ -1,7 +1,9 @@
 // Lemmas that compare two replays of a driver's periods, which several of the proofs share.
 part of standing
 
-proof fn earned_days_stay_earned(
+// A later replay begins with the same periods. Each that had finished by `known` has the same
+// verdict in both, whatever happened after that day.
+pub proof fn finished_periods_keep_their_verdicts(
   policy: Policy,
   hired: Day,
   history: History,
@@ -10,31 +12,33 @@ proof fn earned_days_stay_earned(
   later_history: History,
   later: Day,
   after: [Outcome],
+  known: Day,
 ) {
   require is_replay(before, policy, history, hired, today)
   require is_replay(after, policy, later_history, hired, later)
-  require today <= later, have_same_shifts_and_leave(history, later_history, today)
+  require known <= today <= later, have_same_days(history, later_history, known)
 
-  claim every day: Day {
-    if is_earned(before, day) { is_earned(after, day) }
+  claim before.size <= after.size and every i in 0..before.size {
+    after[i].period == before[i].period
+      and if before[i].period.is_finished(known) { after[i].verdict == before[i].verdict }
   }
 
   periods_are_only_added(policy, hired, today, periods_of(before), later, periods_of(after))
-  the_same_past_has_the_same_days(history, later_history, today)
   prove every i in 0..before.size {
     after[i].period == before[i].period
-      and if before[i].verdict is :qualified { after[i].verdict is :qualified }
+      and if before[i].period.is_finished(known) { after[i].verdict == before[i].verdict }
   } by {
     the_past_is_settled(
       history,
       later_history,
-      today,
+      known,
       before[i].period.measured,
       policy.threshold_for(before[i].period),
     )
   }
 }
 
+// A day that was offered is earned in every later replay of the same service.
 proof fn offered_days_stay_earned(
   policy: Policy,
   hired: Day,
@@ -48,15 +52,15 @@ proof fn offered_days_stay_earned(
   require before.is_right(policy, history, today)
   require history.service_start(today, policy.break_weeks) == hired
   require is_replay(after, policy, later_history, hired, later)
-  require today <= later, have_same_shifts_and_leave(history, later_history, today)
+  require today <= later, have_same_days(history, later_history, today)
 
   claim every day: Day {
     if covers(before.offers, day) { is_earned(after, day) }
   }
 
   match history.departed_by(today) {
-    none => earned_days_stay_earned(
-      policy, hired, history, today, before.outcomes, later_history, later, after,
+    none => finished_periods_keep_their_verdicts(
+      policy, hired, history, today, before.outcomes, later_history, later, after, today,
     )
     some(last_day) => if last_day == today {
       prove every all: List<Outcome> {
@@ -66,7 +70,9 @@ proof fn offered_days_stay_earned(
           }
         }
       } by {
-        earned_days_stay_earned(policy, hired, history, today, all, later_history, later, after)
+        finished_periods_keep_their_verdicts(
+          policy, hired, history, today, all, later_history, later, after, today,
+        )
       }
     }
   }

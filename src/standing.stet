@@ -9,7 +9,7 @@ import ./history {
   have_same_shifts_and_leave, is_consistent, is_employed_on, is_fresh_start,
   only_a_departure_ends_employment, past_days_are_known, service_goes_on,
   service_runs_from_the_latest_fresh_start, staying_on_is_no_break, stays_on_after,
-  the_past_is_settled, the_same_is_known, the_same_past_has_the_same_days,
+  the_past_is_settled, the_same_is_known,
 }
 import ./policy {
   Period, Policy, ThresholdChange, added_periods_lock_later, periods_are_only_added,

@@ -6,12 +6,12 @@ import ./calendar {
 import ./history {
   Event, History, a_spell_decides_its_days, have_same_days, have_same_past_events, is_employed_on,
   only_a_departure_ends_employment, past_employment_is_settled,
-  service_runs_from_the_latest_fresh_start, the_past_is_settled, the_same_past_has_the_same_days,
+  service_runs_from_the_latest_fresh_start,
 }
 import ./policy { Period, Policy, added_periods_lock_later, periods_are_only_added }
 import ./standing {
-  Outcome, Standing, differ_only_after_leaving, finished_of, is_earned, is_reordering, is_replay,
-  locked_days, periods_of, replay,
+  Outcome, Standing, differ_only_after_leaving, finished_of, finished_periods_keep_their_verdicts,
+  is_earned, is_reordering, is_replay, locked_days, periods_of, replay,
 }
 
 part states, agreement

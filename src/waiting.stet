@@ -38,7 +38,7 @@ proof fn lost_days_stay_lost(
 ) {
   require is_replay(before, policy, history, hired, today)
   require is_replay(after, policy, later_history, hired, later)
-  require today <= later, have_same_shifts_and_leave(history, later_history, today)
+  require today <= later, have_same_days(history, later_history, today)
   require every day: Day {
     if today <= day <= told { not can_be_earned(before, day) }
   }
@@ -47,21 +47,10 @@ proof fn lost_days_stay_lost(
     if today <= day <= told { not can_be_earned(after, day) }
   }
 
-  periods_are_only_added(policy, hired, today, periods_of(before), later, periods_of(after))
+  finished_periods_keep_their_verdicts(
+    policy, hired, history, today, before, later_history, later, after, today,
+  )
   added_periods_lock_later(policy, hired, today, periods_of(before), later, periods_of(after))
-  the_same_past_has_the_same_days(history, later_history, today)
-  prove every i in 0..before.size {
-    after[i].period == before[i].period
-      and if before[i].verdict is :fell_short { after[i].verdict is :fell_short }
-  } by {
-    the_past_is_settled(
-      history,
-      later_history,
-      today,
-      before[i].period.measured,
-      policy.threshold_for(before[i].period),
-    )
-  }
 
   // Today's last period is still open, so its lock begins after `told`, and so do any added ones.
   prove can_be_earned(before, before[before.size - 1].period.locked.first)
