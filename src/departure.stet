@@ -80,7 +80,7 @@ pub proof fn leave_past_a_departure_changes_no_standing(
   prove every before: List<Outcome>, after: List<Outcome> {
     if agree_where_finished(before, after) { finished_of(before) == finished_of(after) }
   } by {
-    open_periods_drop_out(before, after)
+    finished_periods_agree(before, after, outcome => outcome.verdict is not :open(_))
   }
 }
 
@@ -107,15 +107,5 @@ proof fn the_same_days_finish_alike(
 }
 
 spec fn agree_where_finished(a: [Outcome], b: [Outcome]) -> Bool {
-  a.size == b.size and every i in 0..a.size {
-    a[i] == b[i] or a[i].verdict is :open(_) and b[i].verdict is :open(_)
-  }
-}
-
-proof fn open_periods_drop_out(a: [Outcome], b: [Outcome]) {
-  require agree_where_finished(a, b)
-
-  claim finished_of(a) == finished_of(b)
-
-  if a.size > 0 { open_periods_drop_out(a[..a.size - 1], b[..b.size - 1]) }
+  agree_where(a, b, outcome => outcome.verdict is not :open(_))
 }

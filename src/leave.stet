@@ -41,7 +41,11 @@ pub proof fn light_work_on_leave_changes_nothing(
         agree_where_light(finished_of(before), finished_of(after), policy, history, day)
       }
     } by {
-      finished_periods_agree(before, after, policy, history, day)
+      finished_periods_agree(
+        before,
+        after,
+        outcome => is_light_for(outcome.period, policy, history, day),
+      )
     }
   }
 }
@@ -86,26 +90,7 @@ spec fn agree_where_light(
   history: History,
   day: Day,
 ) -> Bool {
-  a.size == b.size and every i in 0..a.size {
-    (a[i].verdict is :open(_)) == (b[i].verdict is :open(_))
-      and if is_light_for(a[i].period, policy, history, day) { a[i] == b[i] }
-  }
-}
-
-proof fn finished_periods_agree(
-  a: [Outcome],
-  b: [Outcome],
-  policy: Policy,
-  history: History,
-  day: Day,
-) {
-  require agree_where_light(a, b, policy, history, day)
-
-  claim agree_where_light(finished_of(a), finished_of(b), policy, history, day)
-
-  if a.size > 0 {
-    finished_periods_agree(a[..a.size - 1], b[..b.size - 1], policy, history, day)
-  }
+  agree_where(a, b, outcome => is_light_for(outcome.period, policy, history, day))
 }
 
 proof fn light_work_changes_no_average(

@@ -77,3 +77,23 @@ proof fn offered_days_stay_earned(
     }
   }
 }
+
+// Whether the same periods are open in both, and the outcomes that `is_compared` picks are the
+// same.
+spec fn agree_where(a: [Outcome], b: [Outcome], is_compared: fn(Outcome) -> Bool) -> Bool {
+  a.size == b.size and every i in 0..a.size {
+    (a[i].verdict is :open(_)) == (b[i].verdict is :open(_))
+      and if is_compared(a[i]) { a[i] == b[i] }
+  }
+}
+
+// A driver who has departed keeps just their finished periods, and those still agree.
+proof fn finished_periods_agree(a: [Outcome], b: [Outcome], is_compared: fn(Outcome) -> Bool) {
+  require agree_where(a, b, is_compared)
+
+  claim agree_where(finished_of(a), finished_of(b), is_compared)
+
+  if a.size > 0 {
+    finished_periods_agree(a[..a.size - 1], b[..b.size - 1], is_compared)
+  }
+}
