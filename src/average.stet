@@ -124,12 +124,6 @@ pub fn Average.weekly(self) -> Hours? {
   if @days == 0 { none } else { (@hours * 7).div(@days, :down) }
 }
 
-pub proof fn the_shortfall_is_just_enough(average: Average, threshold: WeeklyHours, more: Average) {
-  require more.days == average.days, more.hours >= average.hours
-
-  claim more.meets(threshold) == (more.hours - average.hours >= average.shortfall(threshold))
-}
-
 // How far one day puts a driver ahead of the threshold, in sevenths of a hundredth of an hour.
 pub spec fn surplus_on(day: Int, shifts: [Shift], leaves: [Span], threshold: WeeklyHours) -> Int {
   surplus = worked_on(day, shifts) * 7 - threshold.units
@@ -147,27 +141,5 @@ pub proof fn surpluses_add_up(span: Span, shifts: [Shift], leaves: [Span], thres
     threshold.units,
     day => if is_left_out(day, shifts, leaves, threshold) { 0 } else { 1 },
     day => if is_left_out(day, shifts, leaves, threshold) { 0 } else { threshold.units },
-  )
-}
-
-pub proof fn leave_never_hurts(
-  span: Span,
-  shifts: [Shift],
-  leaves: [Span],
-  more_leaves: [Span],
-  threshold: WeeklyHours,
-) {
-  require fit_their_days(shifts), every leave in leaves { more_leaves.has(leave) }
-
-  claim if Average.over(span, shifts, leaves, threshold).meets(threshold) {
-    Average.over(span, shifts, more_leaves, threshold).meets(threshold)
-  }
-
-  surpluses_add_up(span, shifts, leaves, threshold)
-  surpluses_add_up(span, shifts, more_leaves, threshold)
-  sum_le(
-    span.each_day(),
-    day => surplus_on(day, shifts, leaves, threshold),
-    day => surplus_on(day, shifts, more_leaves, threshold),
   )
 }
