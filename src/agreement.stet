@@ -218,7 +218,6 @@ proof fn replays_agree(
   }
 
   prove is_in_open_lock(before, day) == is_in_open_lock(after, day)
-  prove is_in_lock(before, day) == is_in_lock(after, day)
 }
 
 // Nobody is left in doubt about a day that has come, or told that they'd left on a day when they

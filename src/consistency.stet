@@ -141,7 +141,6 @@ proof fn after_a_hire(done: [Event], hired: Day, next: Event, all: [Event]) {
   prove not departs_between(all, hired, next.day())
 
   if next is not :hire(_) {
-    prove every event in done { is_employed_on(all, event.day()) }
     prove every event in all { is_employed_on(all, event.day()) }
     prove leave_ends_before_each_return(all)
   }

@@ -61,7 +61,7 @@ pub proof fn the_same_past_has_the_same_days(a: History, b: History, today: Day)
   // The two know the same by today, and what each knows of a past day is all that it has.
   the_same_is_known(a, b, today)
   past_days_are_known(a, today)
-  past_days_are_known(b, today)
+  past_days_are_known(b, today)  // The same goes for the other.
 }
 
 // By `today`, the two know the same of every day, even one that's still to come.
@@ -157,8 +157,12 @@ pub proof fn service_goes_on(
 
   the_same_past_is_recorded(events, history, later_events, later_history, today)
   the_same_past_has_the_same_days(history, later_history, today)
+
+  // Both answers follow from the events, and those have the same fresh starts up to today.
   only_a_departure_ends_employment(later_history, later_events, later)
   service_runs_from_the_latest_fresh_start(history, events, today, break_weeks)
+
+  // The later history has none since.
   service_runs_from_the_latest_fresh_start(later_history, later_events, later, break_weeks)
   prove every day: Day {
     if day <= today {
