@@ -1,8 +1,20 @@
 # Benefits From Measured Hours
 
-A library and a small command, in Stet. They replay drivers' shifts, leave, departures and rehires through a newcomer's period and the company's regular ones, and report who must be offered coverage, through what date, and the hours needed to qualify again. They also state coverage across a range of dates.
+This program tells a ride-hailing fleet which of its drivers must be offered benefits coverage, through what date, and how many hours each needs to qualify again. It works that out from the company's policy and a history of hires, shifts, leave and departures. It's a library with a small command, written in Stet.
 
-## The command
+## How coverage is earned
+
+A driver's hours change every week, so the company averages them over a stretch of months, called a **period**. A period **qualifies** if its weekly average reaches the company's **threshold**, such as 30 hours. Days of protected leave are left out of the average.
+
+Each period decides a later stretch of months, called its **lock**. If the period qualified, the driver is offered coverage for all of its lock, however little they work by then.
+
+The company's **regular periods** fall on the same dates for everyone. A new driver also gets one **newcomer's period**, which is counted from their hire, so that they needn't wait for a regular one. Where two locks overlap, the driver is covered if either period qualified.
+
+Coverage ends with a driver's last day employed. If they're rehired after a short break, their lock resumes. After a long one they **start over** as a newcomer. That rehire, like a first hire, is called a **fresh start**.
+
+## Printing the roster
+
+The command's main job is the roster, which has a row for each driver. Give it a policy, a history and a date. From this folder, these two lines build it and run it on the demo's files:
 
     stet build
     tmp/main demo/policy.json demo/history.csv --on 2027-02-10
@@ -15,13 +27,59 @@ A library and a small command, in Stet. They replay drivers' shifts, leave, depa
     eli     not eligible through 2027-02-28  2027-03-01 to 2027-05-31  100.00 in 2027-02-01 to 2027-02-28
     fay     departed on 2026-12-18           -                         -
 
+Here, ana must be offered coverage through March 31, and needs 112 more hours in February to earn her next lock. Eli isn't covered yet, but has already earned March through May.
+
 A report is as of the end of the `--on` day, and doesn't count events that begin later. So a driver has departed as of their last day, and is offered that day alone, if they earned it. "Hours needed" is what's still to be worked in each period that hasn't finished, on days outside the leave that has begun. Add `--driver ben` to see the periods behind one row. There, "Hours" is the hours that count, and "Leave days" is the days that were left out.
 
-It exits with 1 if it refuses the policy, the history or the driver's name, 2 for a wrong command line or a file that can't be read, and 3 if output was lost. Giving any option twice is a wrong command line, even with the same value.
+The command exits with 1 if it refuses the policy, the history or the driver's name, 2 for a wrong command line or a file that can't be read, and 3 if output was lost. Giving any option twice is a wrong command line, even with the same value.
+
+## The policy
+
+The policy is a JSON file, and every field is required but `threshold_changes`. The demo's periods are short, to keep its history small. This one is more usual:
+
+```json
+{
+  "weekly_hours": 30,
+  "break_weeks": 13,
+  "regular": {"measure_from": "2025-10-15", "measure_months": 12, "lock_from": "2027-01-01", "lock_months": 12},
+  "newcomer": {"measure_from": "hire_day", "measure_months": 12, "wait_months": 1, "lock_months": 12},
+  "threshold_changes": [{"from": "2027-07-01", "weekly_hours": 32}]
+}
+```
+
+- `weekly_hours` is the threshold, the average that earns coverage. It's 0 to 168, with up to two decimal places.
+- `break_weeks` is how long a driver has to be away to be rehired as a newcomer.
+- `regular` gives any one of the company's periods. The others repeat every `lock_months`, before and after it. Its lock has to begin after its measuring ends. And when `lock_from`'s month is just `measure_months` after `measure_from`'s, its day of the month can't be earlier than `measure_from`'s, since those days can overlap in other months. So 6 months from 2026-10-31 end on April 29, but can lock from May 1 at the earliest.
+- `newcomer` measures from `hire_day`, or from the `first_of_month` on or after it. Its lock begins on the first of the month after the measuring ends, plus `wait_months`. If that lock would end before the driver's first regular lock begins, it's extended to meet it, whichever way it came out.
+- `threshold_changes` puts each entry's `weekly_hours` in force from its `from` day until the next entry's. Before the earliest, the policy's own is in force. Entries may be in any order. A wrong one, or two with the same `from` even if they agree, refuses the policy.
+
+**A period is held to the threshold that's in force on its last measured day,** for all of its days. That decides who qualifies, the hours needed, and which days of leave are left out. Above, the period that ends on 2026-10-14 is held to 30, and its lock stands through 2027. The one that ends on 2027-10-14 is held to 32, and its hours needed say so even in a report from before July.
+
+So enter a change as soon as it's announced, since it alters the hours needed in any period that will end on or after its day. Leave it in the list once its day has passed, and leave `weekly_hours` as it was. Editing that instead would judge finished periods again.
+
+## The history
+
+The history is a CSV file with a row for each event, in any order. A rehire is another `hire`, and a `departure` is dated on the last day employed. A shift is 0 to 24 hours, with up to two decimal places, and a history is refused if one driver's shifts on one date add up to more than 24.
+
+```csv
+driver,event,date,hours,through
+ana,hire,2026-11-01,,
+ana,shift,2026-11-02,7.25,
+ana,protected_leave,2026-11-10,,2026-12-04
+ana,departure,2026-12-18,,
+```
+
+Other columns are ignored. A quoted cell may have commas and doubled quotes, but each row has to fit on one line. A line break inside quotes refuses the history, in any column or the header, and the refusal names the line on which that row begins.
+
+A history is also refused if two different names look alike: they match once the capitals A to Z are lowered, and the spaces and no-break spaces (U+00A0) around them are dropped. The refusal gives both, and they're never merged. `--driver` takes a name as the history spells it.
+
+A day of protected leave is left out of an average, along with its hours, if its shifts come to a seventh of the period's threshold or less. If they come to more, it counts as an ordinary day. At 30 a week, 4.28 hours are left out, and 4.29 count.
+
+Leave has to begin on a day employed, and may run past a departure. That earns no day after the last one employed. Its days are left out as they were entered, even inside a short break, whose other days count with no hours. It also runs on through a transfer, which is a departure and a hire on the next day. But a rehire after a day or more away is refused if earlier leave is still running on its date, so end that leave before the rehire.
 
 ## Statements
 
-Add `--from FIRST --to LAST` to print a statement as CSV, in place of the roster. The range includes both ends, has at most 3,660 days, and may lie before, after or across `--on`. Events that begin after `--on` still aren't known, so a driver who has left is taken to stay away, and any other to stay on. `--driver NAME` limits a statement to one driver.
+A statement gives each driver's coverage across a range of dates, as CSV. Add `--from FIRST --to LAST` to print one in place of the roster. The range includes both ends, has at most 3,660 days, and may lie before, after or across `--on`. Events that begin after `--on` still aren't known, so a driver who has left is taken to stay away, and any other to stay on. `--driver NAME` limits a statement to one driver.
 
 Each day from a driver's first known hire has the first of these states that fits:
 
@@ -71,56 +129,21 @@ A day's periods count from the latest fresh start up to it. So a lock resumes af
 
 Stretches and months leave out a driver who's employed on no day of the range. Changes don't, since a last day just before it can end coverage.
 
-## The policy
-
-A JSON file, with every field required but `threshold_changes`. The demo's periods are short, to keep its history small. This one is more usual:
-
-```json
-{
-  "weekly_hours": 30,
-  "break_weeks": 13,
-  "regular": {"measure_from": "2025-10-15", "measure_months": 12, "lock_from": "2027-01-01", "lock_months": 12},
-  "newcomer": {"measure_from": "hire_day", "measure_months": 12, "wait_months": 1, "lock_months": 12},
-  "threshold_changes": [{"from": "2027-07-01", "weekly_hours": 32}]
-}
-```
-
-- `weekly_hours` is the threshold, the average that earns coverage. It's 0 to 168, with up to two decimal places.
-- `break_weeks` is how long a driver has to be away to be rehired as a newcomer.
-- `regular` gives any one of the company's periods. The others repeat every `lock_months`, before and after it. Its lock has to begin after its measuring ends. And when `lock_from`'s month is just `measure_months` after `measure_from`'s, its day of the month can't be earlier than `measure_from`'s, since those days can overlap in other months. So 6 months from 2026-10-31 end on April 29, but can lock from May 1 at the earliest.
-- `newcomer` measures from `hire_day`, or from the `first_of_month` on or after it. Its lock begins on the first of the month after the measuring ends, plus `wait_months`. If that lock would end before the driver's first regular lock begins, it's extended to meet it, whichever way it came out.
-- `threshold_changes` puts each entry's `weekly_hours` in force from its `from` day until the next entry's. Before the earliest, the policy's own is in force. Entries may be in any order. A wrong one, or two with the same `from` even if they agree, refuses the policy.
-
-**A period is held to the threshold that's in force on its last measured day,** for all of its days. That decides who qualifies, the hours needed, and which days of leave are left out. Above, the period that ends on 2026-10-14 is held to 30, and its lock stands through 2027. The one that ends on 2027-10-14 is held to 32, and its hours needed say so even in a report from before July.
-
-So enter a change as soon as it's announced, since it alters the hours needed in any period that will end on or after its day. Leave it in the list once its day has passed, and leave `weekly_hours` as it was. Editing that instead would judge finished periods again.
-
-## The history
-
-A CSV file, with its rows in any order. A rehire is another `hire`, and a `departure` is dated on the last day employed. A shift is 0 to 24 hours, with up to two decimal places, and a history is refused if one driver's shifts on one date add up to more than 24.
-
-```csv
-driver,event,date,hours,through
-ana,hire,2026-11-01,,
-ana,shift,2026-11-02,7.25,
-ana,protected_leave,2026-11-10,,2026-12-04
-ana,departure,2026-12-18,,
-```
-
-Other columns are ignored. A quoted cell may have commas and doubled quotes, but each row has to fit on one line. A line break inside quotes refuses the history, in any column or the header, and the refusal names the line on which that row begins.
-
-A history is also refused if two different names look alike: they match once the capitals A to Z are lowered, and the spaces and no-break spaces (U+00A0) around them are dropped. The refusal gives both, and they're never merged. `--driver` takes a name as the history spells it.
-
-A day of protected leave is left out of an average, along with its hours, if its shifts come to a seventh of the period's threshold or less. If they come to more, it counts as an ordinary day. At 30 a week, 4.28 hours are left out, and 4.29 count.
-
-Leave has to begin on a day employed, and may run past a departure. That earns no day after the last one employed. Its days are left out as they were entered, even inside a short break, whose other days count with no hours. It also runs on through a transfer, which is a departure and a hire on the next day. But a rehire after a day or more away is refused if earlier leave is still running on its date, so end that leave before the rehire.
-
 ## Limits
 
+The program can't tell that these inputs are wrong, and gives no warning:
+- A history that stops early, or a file that's cut short, can pass for a whole one. Missing shifts look like a drop in hours, and a driver whose departure is missing is still offered coverage.
+- Only the `hours` column is counted. Hours in another column, such as `overtime`, don't count.
+- Hours are decimals, so `7.30` isn't seven and a half hours. Write `7.50` for that.
+- Rows that were exported twice go unnoticed while no day passes 24 hours.
+- A wrong year in `lock_from` can extend a newcomer's lock by years, since that lock runs on until their first regular one begins.
+- Leave through 9999-12-31, as payroll systems often write "until further notice", keeps qualifying a driver who never works. A period that's all leave qualifies with no hours.
 - A name is a driver's only identity, so any other spelling is another driver. One who's rehired as `Anna`, or with an accent that's encoded another way, starts with no lock. Two people with one name are one driver.
 - Leave is measured in whole calendar days. Enter an absence as one span, with its weekends and days off, since only the days that are entered are left out.
+
+These follow from the rules, but may surprise you:
+- `--changes` doesn't take back a start that a later departure cancels. If a driver leaves before their coverage begins, its row just stops appearing, so a start that you've sent to the carrier gets no stop.
 - A part-time driver who works a few long days inside a span of leave can still qualify by them.
-- Rows that were exported twice go unnoticed while no day passes 24 hours.
 - "Not eligible through" doesn't promise that the next period is within reach.
 
 ## The library
@@ -139,17 +162,21 @@ To use it in another Stet project, run `stet add DIR fleet/benefits` there, with
     covered through 2027-04-30
     needs 132.86 hours in 2027-05-01 to 2027-05-31
 
-| In src/ | | Its proofs |
-|-|-|-|
-| standing | Decides a standing | lock, needed, waiting, leave, departure, thresholds |
-| timeline | Gives each day a state | states, agreement |
-| policy | Thresholds, and the periods that a driver is measured over | schedule |
-| history | One driver's events, checked against each other | employment, consistency |
-| average, calendar | Exact averages, and days | |
-| fleet | Reads the CSV | |
-| report, statement, main | The command | |
-
 ## What's proved
+
+A proof is a check by the compiler that a rule holds for every policy, history and date, and not just for the examples that someone thought to try. In short, these things are proved:
+
+- A driver who stays employed keeps the coverage that they were told of, however far their hours drop.
+- A driver is offered a day only if a finished period earned it. Where two locks overlap, either period is enough.
+- Once a driver has left, they're offered nothing after their last day, unless they're rehired.
+- An average is compared with the threshold exactly, with nothing rounded.
+- With the same shifts, marking more days as protected leave never costs a driver coverage. Working more hours never does either.
+- A driver who stays employed, and works the hours that they're told they need by the period's end, on days outside their leave, qualifies.
+- A statement shows a day as covered exactly when that day's roster offers it, or today's for a day to come. Later events don't change a day that has passed.
+
+These suppose that nobody edits the policy or the past events between one report and the next. They're about the calculation alone. Reading the two files and printing the answers are only tested, and nothing can check that the files tell the truth.
+
+### In detail
 
 The proofs run from the events that `History.of` is given to the standing that `Standing.of` returns, and to a timeline's stretches, changes and months, for every policy and date. The numbers are those of the rules in [NOTES.md](NOTES.md).
 
@@ -209,3 +236,21 @@ If the later date is the driver's last day, that day is still offered if it was 
 - Reading the policy, the table that `--driver` prints, repeated options, exit codes, and which day and reason a refusal names are tested by examples. A simulation checks that a failed read or write never passes for a whole roster or statement. A script runs the built command on 1,000 drivers and 720,000 shifts, for the roster and for ten years of each form, and again with 3,360 threshold changes.
 
 The ranges of a policy's numbers and a shift's hours, the two rules on when a regular lock begins, and that no two threshold changes have the same day, are checked at run time, as each is read or built.
+
+## Where things are
+
+`stet prove` checks the proofs, and `stet test --scripts` runs the tests.
+
+| In src/ | What it does | Its proofs |
+|-|-|-|
+| standing | Decides a standing | lock, needed, waiting, leave, departure and thresholds, which share snapshot and replays |
+| timeline | Gives each day a state | states, agreement |
+| policy | Gives the thresholds, and the periods that a driver is measured over | schedule |
+| history | Checks one driver's events against each other | consistency |
+| service, spells | Say who's employed when, as parts of history | employment, past |
+| hours | Averages a driver's hours as they're known on a date, as a part of history | past |
+| average, calendar | Work with exact averages, and with days | |
+| fleet | Reads the CSV | |
+| report, statement, main | Make up the command | |
+
+A module's tests are beside it, and src/model.tests has the slow model. The tests that run the whole command are in src/main.tests and, by subject, in src/command/.
